@@ -1,0 +1,59 @@
+// The recorded steps, in an order in which they can be run.
+import graph
+import ./steps { File, Step }
+
+// Where a generated file comes from: its step's position, and what that step recorded of it.
+pub data Origin { step: Size, output: File }
+
+pub type Pipeline {
+  pub readonly steps: List<Step> = [],
+  pub readonly origins: Map<Text, Origin> = Map(),
+}
+
+// Why some steps don't make a pipeline.
+pub type Tangle =
+  | same_name(step: Text)
+  | same_output(file: Text, first: Text, second: Text)
+  | cycle(steps: List<Text>)  // Each reads an output of the next, and the last of the first.
+
+// Puts each step after those whose outputs it reads, and otherwise keeps to the given order.
+pub fn Pipeline.of(steps: [Step]) -> Pipeline {
+  makers = makers_of(steps)
+  needs = graph.Graph.of(steps, (edit edges, step) => {
+    edges.add_all(step.inputs.filter_map(input => makers.get(input.name)))
+  })
+
+  order = needs.reverse_toposort() catch cycle {
+    fail Tangle.cycle(cycle.nodes.map(at => steps[at].name))
+  }
+
+  var pipeline = Pipeline {}
+  for at in order { pipeline.push(steps[at]) }
+  pipeline
+}
+
+// Maps each generated file to the position of the one step that makes it.
+fn makers_of(steps: [Step]) -> Map<Text, Int> {
+  var names = Set<Text>(), makers = Map<Text, Int>()
+  for at, step in steps {
+    if names.has(step.name) { fail Tangle.same_name(step.name) }
+    names.add(step.name)
+    for output in step.outputs {
+      if makers.get(output.name) is some(first) {
+        fail Tangle.same_output(output.name, steps[first].name, step.name)
+      }
+
+      makers[output.name] = at
+    }
+  }
+
+  makers
+}
+
+fn Pipeline.push(edit self, step: Step) {
+  for output in step.outputs { @origins[output.name] = Origin { step: @steps.size, output } }
+  @steps.push(step)
+}
+
+// Returns none for a source, which is a file that no step makes.
+pub fn Pipeline.origin_of(self, file: Str) -> read Origin? { @origins.get(file) }

@@ -1,0 +1,8 @@
+// What's remembered about each step, from the last time that it was run.
+
+// The SHA-256 of a file's contents, in hex.
+pub type Fingerprint = Text
+
+pub data File { name: Text, fingerprint: Fingerprint }
+
+pub data Step { name: Text, inputs: List<File> = [], outputs: List<File> }
