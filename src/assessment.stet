@@ -1,0 +1,84 @@
+// Compares the records with the files as they are now, and labels every output.
+import ./pipeline { Pipeline }
+import ./steps { File, Snapshot, Step }
+
+pub table Label  | words: Str {
+  current        | "current"
+  stale          | "stale"
+  possibly_stale | "possibly stale"
+  edited         | "edited by hand"
+}
+
+// How an input compares with what its step read.
+pub type InputState =
+  | same
+  | in_doubt  // It isn't known to differ, but may once the step that makes it has been redone.
+  | changed
+  | missing  // It's gone, and redoing a step won't bring it back.
+
+pub data Verdict {
+  is_outdated: Bool,  // Something that the step used is known to be different now.
+  is_doubted: Bool,   // One of its inputs is in doubt.
+  lacks_output: Bool,
+}
+
+pub fn Verdict.must_redo(self) -> Bool { @is_outdated or @lacks_output }
+
+// Whether the step belongs on the redo list. A hand edit alone doesn't put it there.
+pub fn Verdict.is_due(self) -> Bool { @must_redo() or @is_doubted }
+
+// `verdicts` has one for each of the pipeline's steps, in the same order.
+pub type Assessment {
+  pub readonly pipeline: Pipeline,
+  pub readonly snapshot: Snapshot,
+  pub readonly verdicts: List<Verdict>,
+}
+
+pub fn Assessment.of(take pipeline: Pipeline, take snapshot: Snapshot) -> Assessment {
+  var verdicts = List<Verdict>()
+  for step in pipeline.steps { verdicts.push(judge(pipeline, snapshot, verdicts, step)) }
+  Assessment { pipeline, snapshot, verdicts }
+}
+
+// The label of one of the outputs of the step at this position.
+pub fn Assessment.label(self, at: Size, output: File) -> Label {
+  label_of(@snapshot, @verdicts[at], output)
+}
+
+pub fn Assessment.input_state(self, input: File) -> InputState {
+  state_of(@pipeline, @snapshot, @verdicts, input)
+}
+
+// `earlier` has the verdicts on the steps before this one.
+fn judge(pipeline: Pipeline, snapshot: Snapshot, earlier: [Verdict], step: Step) -> Verdict {
+  Verdict {
+    is_outdated: step.inputs.any(input => {
+      state_of(pipeline, snapshot, earlier, input) is :changed | :missing
+    }),
+    is_doubted: step.inputs.any(input => state_of(pipeline, snapshot, earlier, input) is :in_doubt),
+    lacks_output: step.outputs.any(output => not snapshot.has(output.name)),
+  }
+}
+
+// A hand edit outranks the other labels, since it's the one that a redo would destroy.
+fn label_of(snapshot: Snapshot, verdict: Verdict, output: File) -> Label {
+  now = snapshot.get(output.name) else return :stale
+  if now != output.fingerprint { return :edited }
+  if verdict.is_outdated { :stale } else if verdict.is_doubted { :possibly_stale } else { :current }
+}
+
+fn state_of(pipeline: Pipeline, snapshot: Snapshot, earlier: [Verdict], input: File) -> InputState {
+  origin = pipeline.origin_of(input.name)
+  now = snapshot.get(input.name) else {
+    made = origin else return :missing
+
+    // A deleted output will be made again, so it's judged by what its step made last time.
+    return if made.output.fingerprint == input.fingerprint { :in_doubt } else { :changed }
+  }
+
+  if now != input.fingerprint { return :changed }
+  made = origin else return :same
+  verdict = earlier[made.step]
+  may_change = verdict.is_due() and label_of(snapshot, verdict, made.output) != :current
+  if may_change { :in_doubt } else { :same }
+}
