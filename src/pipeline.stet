@@ -16,6 +16,17 @@ pub type Tangle =
   | same_output(file: Text, first: Text, second: Text)
   | cycle(steps: List<Text>)  // Each reads an output of the next, and the last of the first.
 
+pub fn Tangle.message(self) -> Text {
+  match self {
+    :same_name(step) => "two steps are called {step}"
+    :same_output(file, first, second) if first == second => "{first} lists the output {file} twice"
+    :same_output(file, first, second) =>
+      "{first} and {second} can't both make {file}. Rename one's output, or forget one of them"
+    :cycle([step]) => "{step} reads its own output. Have it write to a new file"
+    :cycle(steps) => "steps can't depend on each other: {(steps + [steps[0]]).join(" needs ")}"
+  }
+}
+
 // Puts each step after those whose outputs it reads, and otherwise keeps to the given order.
 pub fn Pipeline.of(steps: [Step]) -> Pipeline {
   makers = makers_of(steps)

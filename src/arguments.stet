@@ -1,0 +1,47 @@
+// The command line.
+import cli
+
+// Remembers what produced each generated file, and says what needs redoing.
+pub type Request =
+  | init                               // start a project in this folder
+  | record(step: StepName, Recording)  // record a step that you've just run
+
+// The plan prints a step's name as an argument, where a dash would make it an option.
+type StepName = Text
+  where not it.is_blank() and not it.starts_with("-"), "can't be blank or start with a dash"
+
+pub data Recording {
+  files: List<FileWord>,
+  command: Text?,  // how you ran the step, as a reminder
+}
+
+// Each of --in and --out applies to all the names after it, so that a shell pattern can follow.
+type FileWord =
+  | inputs   // the files that follow were read, including the script itself
+  | outputs  // the files that follow were written
+  | name(cli.File)
+
+pub Request is cli.Cli
+Recording is cli.Cli { command as "-c --command TEXT" }
+FileWord is cli.Cli { inputs as "-i --in", outputs as "-o --out", name as "FILE" }
+
+// The paths as they were typed. A list is none if its option wasn't given.
+pub data FileLists { inputs: List<Text>? = none, outputs: List<Text>? = none }
+
+// Returns none if a name comes before both --in and --out.
+pub fn Recording.file_lists(self) -> FileLists? {
+  var lists = FileLists {}, is_output = false
+  for word in @files {
+    if word is :inputs | :outputs { is_output = word is :outputs }
+    edit list = if is_output { lists.outputs } else { lists.inputs }
+    match word {
+      :inputs | :outputs => if list is none { list = [] }
+      :name(file) => {
+        edit names = list else return none
+        names.push(file.text())
+      }
+    }
+  }
+
+  lists
+}

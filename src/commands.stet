@@ -1,0 +1,63 @@
+// What each command does. Each returns the text to print.
+import ./arguments { Recording }
+import ./pipeline { Pipeline }
+import ./project { Project, Refusal, create_here, records_name }
+import ./report
+import ./steps { Command, File, Step }
+
+pub fn init() -> Text {
+  create_here()
+  "Started a project. Its records are kept in {records_name}.\n"
+}
+
+pub fn record(name: Str, recording: Recording) -> Text {
+  project = Project.find()
+  var printed = ""
+  project.change((edit steps) => {
+    at = steps.find_where(step => step.name == name)
+    before = if at is some(known) { some(copy steps[known]) } else { none }
+    step = observe(project, before else Step { name, outputs: [] }, recording)
+    if at is some(known) { steps[known] = step } else { steps.push(step) }
+    _ = Pipeline.of(steps)  // A record that would tangle the steps is refused.
+    printed = report.recorded(before, step)
+  })
+
+  printed
+}
+
+// Returns a step's new record. Whatever the command line leaves out is as it was last time.
+fn observe(project: Project, last: Step, recording: Recording) -> Step {
+  lists = recording.file_lists()
+    else fail Refusal { message: "put --in or --out before the names of files" }
+
+  inputs = names(project, lists.inputs, last.inputs)
+  outputs = names(project, lists.outputs, last.outputs)
+  if outputs.is_empty() {
+    fail Refusal { message: "say which files {last.name} wrote, with --out FILE..." }
+  }
+
+  command = recording.command.map(line => Command { line, folder: project.working_folder() })
+  Step {
+    name: last.name,
+    command: command else last.command,
+    inputs: fingerprinted(project, inputs),
+    outputs: fingerprinted(project, outputs),
+  }
+}
+
+fn names(project: Project, typed: List<Text>?, last: [File]) -> List<Text> {
+  paths = typed else return last.map(file => file.name)
+  Set.of(paths.map(path => project.name_of(path))).keys()
+}
+
+fn fingerprinted(project: Project, file_names: [Text]) -> List<File> {
+  if file_names.has(records_name) {
+    fail Refusal { message: "{records_name} changes with every record, so it can't be tracked" }
+  }
+
+  snapshot = project.snapshot(file_names)
+  file_names.map(name => {
+    fingerprint = snapshot.get(name) else fail Refusal { message: "{name} doesn't exist" }
+    File { name, fingerprint }
+  })
+}

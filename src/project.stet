@@ -1,0 +1,109 @@
+// The project's folder: the names and contents of its files, and the file that holds its records.
+import codec
+import cores
+import file_details
+import io
+import json { Json }
+import sha256
+import system
+import ./steps { Fingerprint, Snapshot, Step }
+
+pub const records_name = ".stale.json"
+
+// A command can't be carried out, for a reason that the user can mend.
+pub data Refusal { message: Text }
+
+// The steps are in the order in which they were first recorded.
+data Records { steps: List<Step> }
+
+Records is Json { is_saved = true }
+
+// The project's top and the working folder, both absolute and free of links.
+pub type Project { top: Text, here: Text }
+
+pub fn create_here() {
+  io.save_new(".stale.json", encode([])) catch io.Error { reason: :exists, .. } {
+    fail Refusal { message: "this folder is a project already" }
+  }
+}
+
+// Finds the project that the working folder is in.
+pub fn Project.find() -> Project {
+  found = file_details.find_upward(".", [".stale.json"])
+    else fail Refusal { message: "not in a project. Run `stale init` in your project's top folder" }
+
+  Project { top: io.real_path(found.folder), here: io.real_path(".") }
+}
+
+pub fn Project.load(self) -> List<Step> {
+  records = json.decode_saved<Records>(io.read(@path_of(records_name))) catch json.Error(e) {
+    fail Refusal { message: "{join(@top, records_name)} is damaged: {e}" }
+  }
+
+  records.steps
+}
+
+// Every command that changes the records does it here, while other runs wait for their turn.
+pub fn Project.change<E>(self, apply: fn(edit List<Step>) fails E) {
+  _lock = io.lock("{path(@top)}/")
+  var steps = @load()
+  apply(edit steps)
+  io.save(@path_of(records_name), encode(steps))
+}
+
+fn encode(steps: [Step]) -> Text { json.pretty(json.encode(Records { steps })) + "\n" }
+
+// Returns the name that the records use for a path that was typed in the working folder.
+pub fn Project.name_of(self, typed: Str) -> Text {
+  var at = if typed.starts_with("/") { "/" } else { copy @here }
+  for part in typed.split('/') {
+    if part == ".." { at = parent(at) } else if part != "" and part != "." { at = join(at, part) }
+  }
+
+  @from_top(at)
+}
+
+// The working folder's path from the project's top, which is empty at the top itself.
+pub fn Project.working_folder(self) -> Text {
+  if @here == @top { "" } else { @from_top(@here) }
+}
+
+// Reads the named files in full. Sizes and times are no shortcut, since an edit can keep both.
+pub fn Project.snapshot(self, names: [Text]) -> Snapshot {
+  distinct = Set.of(names).keys()
+  var found = Map<Text, Fingerprint>()
+  for at, now in cores.map(distinct.map(name => @path_of(name)), file => fingerprint(file)) {
+    if now is some(contents) { found[distinct[at]] = contents }
+  }
+
+  found
+}
+
+// Returns none only if the file is missing. One that can't be read is a failure.
+fn fingerprint(at: Path) -> Fingerprint? {
+  file = file_details.open_regular_file(at) catch io.Error { reason: :missing | :not_folder, .. } {
+    return none
+  }
+
+  var hash = sha256.Sha256.new()
+  file.fail_if_changed(() => file.read_with(chunk => hash.add(chunk)))
+  codec.hex(hash.digest())
+}
+
+fn Project.from_top(self, absolute: Str) -> Text {
+  absolute.strip_prefix(join(@top, "")) else absolute
+}
+
+fn Project.path_of(self, name: Str) -> Path {
+  path(if name.starts_with("/") { name } else { join(@top, name) })
+}
+
+// A step may read any file that its user can, so the records may name any.
+fn path(absolute: Str) -> Path { system.any_path(absolute) }
+
+fn join(folder: Str, name: Str) -> Text { "{folder.trim_suffix("/")}/{name}" }
+
+fn parent(absolute: Str) -> Text {
+  (folder, _) = absolute.cut_last('/')
+  if folder.is_empty() { "/" } else { folder }
+}
