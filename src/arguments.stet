@@ -3,8 +3,9 @@ import cli
 
 // Remembers what produced each generated file, and says what needs redoing.
 pub type Request =
-  | init                               // start a project in this folder
+  | init  // start a project in this folder
   | record(step: StepName, Recording)  // record a step that you've just run
+  | status(Checking)  // label each output current, stale, possibly stale or edited by hand
 
 // The plan prints a step's name as an argument, where a dash would make it an option.
 type StepName = Text
@@ -15,6 +16,10 @@ pub data Recording {
   command: Text?,  // how you ran the step, as a reminder
 }
 
+pub data Checking {
+  check: Bool,  // exit with 1 unless every output is current
+}
+
 // Each of --in and --out applies to all the names after it, so that a shell pattern can follow.
 type FileWord =
   | inputs   // the files that follow were read, including the script itself
@@ -22,6 +27,7 @@ type FileWord =
   | name(cli.File)
 
 pub Request is cli.Cli
+Checking is cli.Cli
 Recording is cli.Cli { command as "-c --command TEXT" }
 FileWord is cli.Cli { inputs as "-i --in", outputs as "-o --out", name as "FILE" }
 

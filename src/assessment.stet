@@ -45,6 +45,20 @@ pub fn Assessment.label(self, at: Size, output: File) -> Label {
   label_of(@snapshot, @verdicts[at], output)
 }
 
+pub data Labeled { file: Text, step: Text, label: Label }
+
+// Every output, in the order of the steps.
+pub fn Assessment.outputs(self) -> List<Labeled> {
+  var labeled = List<Labeled>()
+  for at, step in @pipeline.steps {
+    for output in step.outputs {
+      labeled.push(Labeled { file: output.name, step: step.name, label: @label(at, output) })
+    }
+  }
+
+  labeled
+}
+
 pub fn Assessment.input_state(self, input: File) -> InputState {
   state_of(@pipeline, @snapshot, @verdicts, input)
 }

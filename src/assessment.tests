@@ -3,15 +3,8 @@ import ./samples { analysis, snapshot }
 // Lists the outputs that aren't current.
 fn labels(steps: [Step], changed: Str = "", missing: Str = "") -> Text {
   assessment = Assessment.of(Pipeline.of(steps), snapshot(steps, changed, missing))
-  var found = List<Text>()
-  for at, step in assessment.pipeline.steps {
-    for output in step.outputs {
-      label = assessment.label(at, output)
-      if label != :current { found.push("{output.name}={label.name}") }
-    }
-  }
-
-  found.join(" ")
+  found = assessment.outputs().filter(output => output.label != :current)
+  found.map(output => "{output.file}={output.label.name}").join(" ")
 }
 
 test "everything is current while nothing has changed" { expect labels(analysis()) == "" }

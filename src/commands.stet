@@ -1,5 +1,6 @@
 // What each command does. Each returns the text to print.
 import ./arguments { Recording }
+import ./assessment { Assessment }
 import ./pipeline { Pipeline }
 import ./project { Project, Refusal, create_here, records_name }
 import ./report
@@ -23,6 +24,18 @@ pub fn record(name: Str, recording: Recording) -> Text {
   })
 
   printed
+}
+
+// Also returns whether every output is current.
+pub fn status() -> (Text, Bool) {
+  project = Project.find()
+  outputs = assess(project, Pipeline.of(project.load())).outputs()
+  (report.status(outputs), outputs.all(output => output.label is :current))
+}
+
+fn assess(project: Project, take pipeline: Pipeline) -> Assessment {
+  snapshot = project.snapshot(pipeline.file_names())
+  Assessment.of(pipeline, snapshot)
 }
 
 // Returns a step's new record. Whatever the command line leaves out is as it was last time.

@@ -10,14 +10,20 @@ import ./pipeline { Tangle }
 import ./project { Refusal }
 
 fn run(request: Request) -> u8 {
-  printed = match request {
-    :init => commands.init()
-    :record(step, recording) => commands.record(step, recording)
+  match request {
+    :init => print(commands.init())
+    :record(step, recording) => print(commands.record(step, recording))
+    :status(checking) => {
+      (printed, is_current) = commands.status()
+      print(printed)
+      if checking.check and not is_current { return 1 }
+    }
   }
 
-  io.with_stdout(add => add(printed))
   0
 }
+
+fn print(text: Str) { io.with_stdout(add => add(text)) }
 
 fn main() -> u8 {
   request = cli.read<Request>("stale") catch e { return cli.report(e) }

@@ -1,5 +1,7 @@
 // These tests run the real main on a simulated machine, in the folder /here.
-import server/scenarios { CommandResult, read_file, run_command, start_command, write_file }
+import server/scenarios {
+  CommandResult, main_host, read_file, run_command, start_command, write_file,
+}
 
 // Runs a test in a new project, whose files are there but not yet recorded.
 fn in_project(scene: fn()) {
@@ -12,6 +14,16 @@ fn in_project(scene: fn()) {
   ]
   scenarios.run(main, autostart: false, files: files, () => {
     _ = stale("init")
+    scene()
+  })
+}
+
+// The same, once three steps have been recorded: raw -> clean -> summary -> chart.
+fn in_analysis(scene: fn()) {
+  in_project(() => {
+    _ = stale("record plotting -i summary style -o chart -c 'Rscript plot.R'")
+    _ = stale("record cleaning -i raw -o clean -c 'python clean.py'")
+    _ = stale("record summing -i clean -o summary")
     scene()
   })
 }
@@ -89,6 +101,44 @@ test "a record that makes no sense is refused, and changes nothing" with scenari
       "steps can't depend on each other: a needs b needs a",
     )
     expect run_command("record ' ' -o chart").exit_code == 2
+  })
+}
+
+test "status labels every output, and --check says whether all are current" with scenarios {
+  in_analysis(() => {
+    expect stale("status --check") == """
+      current  clean    from cleaning
+      current  summary  from summing
+      current  chart    from plotting
+
+      3 current.
+      """
+    write_file("raw", "new")
+    write_file("chart", "retouched")
+    expect stale("status") == """
+      stale           clean    from cleaning
+      possibly stale  summary  from summing
+      edited by hand  chart    from plotting
+
+      1 stale, 1 possibly stale, 1 edited by hand.
+      """
+    expect run_command("status --check").exit_code == 1
+  })
+}
+
+test "writing the same contents again makes nothing stale" with scenarios {
+  in_analysis(() => {
+    write_file("raw", "new")
+    write_file("raw", "1")
+    write_file("summary", "3")
+    expect stale("status").ends_with("\n3 current.")
+  })
+}
+
+test "a file that can't be read is an error, and isn't taken for missing" with scenarios {
+  in_analysis(() => {
+    main_host().edit_disk((edit disk) => disk.denied = ["chart"])
+    expect_refusal("status", "/here/chart: access is denied")
   })
 }
 

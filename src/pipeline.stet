@@ -66,5 +66,10 @@ fn Pipeline.push(edit self, step: Step) {
   @steps.push(step)
 }
 
+// The names of all the inputs and outputs, with repeats.
+pub fn Pipeline.file_names(self) -> List<Text> {
+  @steps.flat_map(step => (step.inputs + step.outputs).map(file => file.name))
+}
+
 // Returns none for a source, which is a file that no step makes.
 pub fn Pipeline.origin_of(self, file: Str) -> read Origin? { @origins.get(file) }

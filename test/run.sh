@@ -32,3 +32,12 @@ cd figures
 expect_exit 0 "$PROGRAM" record plot --in ../*.csv --out chart.svg
 expect_text out 'in   raw.csv'
 expect_text out 'out  figures/chart.svg'
+
+# Only contents count: a touch changes nothing, and an edit that keeps the size and time is seen.
+touch -d 2001-01-01 chart.svg
+touch -d 2002-01-01 ../raw.csv
+expect_exit 0 "$PROGRAM" status --check
+echo 9 > ../raw.csv
+touch -d 2002-01-01 ../raw.csv
+expect_exit 1 "$PROGRAM" status --check
+expect_text out 'stale  figures/chart.svg'
