@@ -6,6 +6,7 @@ pub type Request =
   | init  // start a project in this folder
   | record(step: StepName, Recording)  // record a step that you've just run
   | status(Checking)  // label each output current, stale, possibly stale or edited by hand
+  | plan  // list the steps to redo, in order, and say why
 
 // The plan prints a step's name as an argument, where a dash would make it an option.
 type StepName = Text

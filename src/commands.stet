@@ -33,6 +33,11 @@ pub fn status() -> (Text, Bool) {
   (report.status(outputs), outputs.all(output => output.label is :current))
 }
 
+pub fn plan() -> Text {
+  project = Project.find()
+  report.plan(assess(project, Pipeline.of(project.load())))
+}
+
 fn assess(project: Project, take pipeline: Pipeline) -> Assessment {
   snapshot = project.snapshot(pipeline.file_names())
   Assessment.of(pipeline, snapshot)

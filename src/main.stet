@@ -13,6 +13,7 @@ fn run(request: Request) -> u8 {
   match request {
     :init => print(commands.init())
     :record(step, recording) => print(commands.record(step, recording))
+    :plan => print(commands.plan())
     :status(checking) => {
       (printed, is_current) = commands.status()
       print(printed)

@@ -1,6 +1,6 @@
 // These tests run the real main on a simulated machine, in the folder /here.
 import server/scenarios {
-  CommandResult, main_host, read_file, run_command, start_command, write_file,
+  CommandResult, main_host, read_file, remove_file, run_command, start_command, write_file,
 }
 
 // Runs a test in a new project, whose files are there but not yet recorded.
@@ -139,6 +139,84 @@ test "a file that can't be read is an error, and isn't taken for missing" with s
   in_analysis(() => {
     main_host().edit_disk((edit disk) => disk.denied = ["chart"])
     expect_refusal("status", "/here/chart: access is denied")
+  })
+}
+
+test "the plan gives each step's causes, and flags a hand edit before its step" with scenarios {
+  in_analysis(() => {
+    expect stale("plan") == "Nothing to redo."
+    write_file("raw", "new")
+    write_file("chart", "retouched")
+    expect stale("plan") == """
+      3 steps to redo, of which 2 may turn out not to need it.
+
+      1. cleaning (stale)
+         why   raw has changed
+         run   python clean.py
+         then  stale record cleaning
+
+      2. summing (possibly stale)
+         why   raw has changed -> cleaning -> clean may change
+         then  stale record summing
+
+      !  chart was edited by hand. Copy it somewhere safe first: redoing plotting will overwrite it.
+
+      3. plotting (possibly stale)
+         why   raw has changed -> cleaning -> summing -> summary may change
+         run   Rscript plot.R
+         then  stale record plotting
+      """
+  })
+}
+
+test "a change spreads one step at a time, and stops where a result is identical" with scenarios {
+  in_analysis(() => {
+    write_file("raw", "new")
+    write_file("clean", "different")
+    _ = stale("record cleaning")
+    expect stale("plan").contains("""
+      1. summing (stale)
+         why   cleaning has since made a different clean
+      """)
+    _ = stale("record summing")
+    expect stale("plan") == "Nothing to redo."
+  })
+}
+
+test "the plan flags a hand edit even if its step needn't be redone" with scenarios {
+  in_analysis(() => {
+    write_file("summary", "fixed a typo")
+    remove_file("style")
+    remove_file("chart")
+    expect stale("plan") == """
+      1 step to redo.
+
+      !  summary was edited by hand. Redo summing only if you want to discard the edit.
+
+      1. plotting (stale)
+         why   summary was edited by hand
+         why   style is missing, and no step makes it
+         why   chart is missing
+         run   Rscript plot.R
+         then  stale record plotting
+      """
+  })
+}
+
+test "odd names and commands can't forge a line of the plan" with scenarios {
+  in_project(() => {
+    write_file("a\nb", "1")
+    _ = stale("record 'my step' -o 'a\nb' -c 'one\ntwo'")
+    remove_file("a\nb")
+    expect stale("plan") == """
+      1 step to redo.
+
+      1. my step (stale)
+         why   a\u{fffd}b is missing
+         run   one
+               two
+         then  stale record 'my step'
+      """
   })
 }
 

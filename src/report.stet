@@ -1,8 +1,11 @@
 // The words that the commands print.
 import printf
+import shlex
 import unicode
-import ./assessment { Label, Labeled }
-import ./steps { File, Step }
+import ./assessment { Assessment, Label, Labeled, Verdict }
+import ./causes { Cause, Change, explain }
+import ./plan { advise }
+import ./steps { Command, File, Step }
 
 // Says what was recorded, and how it compares with the step's last record.
 pub fn recorded(before: Step?, step: Step) -> Text {
@@ -40,6 +43,82 @@ pub fn status(outputs: [Labeled]) -> Text {
     outputs.map(output => [output.label.words, output.file, "from {output.step}"])
   unicode.format_table(rows, []) + "\n" + line("{counts.join(", ")}.")
 }
+
+pub fn plan(assessment: Assessment) -> Text {
+  steps = assessment.pipeline.steps
+  if steps.is_empty() { return line(nothing_recorded) }
+  explained = explain(assessment)
+  var printed = line(headline(assessment.verdicts)), number = 0
+  for advice in advise(assessment) {
+    printed += "\n"
+    match advice {
+      :flag_edit(at, file) => printed += edit_warning(file, steps[at], assessment.verdicts[at])
+      :redo(at) => {
+        number += 1
+        printed += redo_entry(number, steps[at], assessment.verdicts[at], explained[at])
+      }
+    }
+  }
+
+  printed
+}
+
+fn headline(verdicts: [Verdict]) -> Text {
+  due = verdicts.count(verdict => verdict.is_due())
+  doubted = due - verdicts.count(verdict => verdict.must_redo())
+  if due == 0 { return "Nothing to redo." }
+  total = "{due.with_noun("step", "steps")} to redo"
+  if doubted == 0 { "{total}." } else { "{total}, of which {doubted} may turn out not to need it." }
+}
+
+fn edit_warning(file: Str, step: Step, verdict: Verdict) -> Text {
+  consequence = if verdict.is_due() {
+    "Copy it somewhere safe first: redoing {step.name} will overwrite it."
+  } else {
+    "Redo {step.name} only if you want to discard the edit."
+  }
+
+  line("!  {file} was edited by hand. {consequence}")
+}
+
+fn redo_entry(number: Int, step: Step, verdict: Verdict, causes: [Cause]) -> Text {
+  label = if verdict.must_redo() { Label.stale } else { Label.possibly_stale }
+  var entry = line("{number}. {step.name} ({label.words})")
+  for cause in causes { entry += detail("why", cause_text(cause)) }
+  if step.command is some(command) { entry += command_detail("run", command) }
+  entry + detail("then", "stale record {shlex.quote(step.name)}")
+}
+
+fn cause_text(cause: Cause) -> Text {
+  match cause {
+    :own(change) => change_text(change)
+    :doubt(input, chain) => {
+      var links: List<Text> = [change_text(chain.change), chain.first]
+      if chain.skipped > 0 { links.push("({chain.skipped} more)") }
+      links.extend(chain.latest)
+      "{links.join(" -> ")} -> {input} may change"
+    }
+  }
+}
+
+table change_text(change: Change) -> Text {
+  :source_changed(file)      => "{file} has changed"
+  :source_missing(file)      => "{file} is missing, and no step makes it"
+  :input_edited(file)        => "{file} was edited by hand"
+  :input_remade(file, maker) => "{maker} has since made a different {file}"
+  :output_missing(file)      => "{file} is missing"
+}
+
+fn command_detail(heading: Str, command: Command) -> Text {
+  var printed = if command.folder.is_empty() { "" } else { detail("in", "{command.folder}/") }
+  for at, part in command.line.lines() {
+    printed += detail(if at == 0 { heading } else { "" }, part)
+  }
+
+  printed
+}
+
+fn detail(heading: Str, text: Str) -> Text { line("   {heading.pad_end(5)} {text}") }
 
 // A name may hold anything, so this keeps it from adding a line or controlling the terminal.
 fn line(text: Str) -> Text { printf.replace_control_chars(text) + "\n" }

@@ -41,3 +41,9 @@ echo 9 > ../raw.csv
 touch -d 2002-01-01 ../raw.csv
 expect_exit 1 "$PROGRAM" status --check
 expect_text out 'stale  figures/chart.svg'
+
+# The plan says where a command was run.
+expect_exit 0 "$PROGRAM" record plot --command 'Rscript plot.R'
+rm chart.svg
+expect_exit 0 "$PROGRAM" plan
+expect_text out 'in    figures/'
