@@ -5,6 +5,7 @@ import cli
 pub type Request =
   | init  // start a project in this folder
   | record(step: StepName, Recording)  // record a step that you've just run
+  | set(settings: Assignments, Scope)  // change settings, so that the steps that use them are stale
   | status(Checking)  // label each output current, stale, possibly stale or edited by hand
   | plan  // list the steps to redo, in order, and say why
 
@@ -14,7 +15,14 @@ type StepName = Text
 
 pub data Recording {
   files: List<FileWord>,
-  command: Text?,  // how you ran the step, as a reminder
+  settings: List<(Text, Text)>,  // a value that the step ran with
+  command: Text?,                // how you ran the step, as a reminder
+}
+
+type Assignments = List<Text> where it.size > 0
+
+pub data Scope {
+  step: Text?,  // change them for this step alone
 }
 
 pub data Checking {
@@ -29,7 +37,12 @@ type FileWord =
 
 pub Request is cli.Cli
 Checking is cli.Cli
-Recording is cli.Cli { command as "-c --command TEXT" }
+Scope is cli.Cli { step as "--step STEP" }
+
+Recording is cli.Cli {
+  settings as "-s --setting NAME=VALUE", command as "-c --command TEXT"
+}
+
 FileWord is cli.Cli { inputs as "-i --in", outputs as "-o --out", name as "FILE" }
 
 // The paths as they were typed. A list is none if its option wasn't given.

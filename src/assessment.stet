@@ -66,7 +66,7 @@ pub fn Assessment.input_state(self, input: File) -> InputState {
 // `earlier` has the verdicts on the steps before this one.
 fn judge(pipeline: Pipeline, snapshot: Snapshot, earlier: [Verdict], step: Step) -> Verdict {
   Verdict {
-    is_outdated: step.inputs.any(input => {
+    is_outdated: step.settings.any(setting => setting.has_changed()) or step.inputs.any(input => {
       state_of(pipeline, snapshot, earlier, input) is :changed | :missing
     }),
     is_doubted: step.inputs.any(input => state_of(pipeline, snapshot, earlier, input) is :in_doubt),

@@ -1,6 +1,6 @@
 // Says why each step is on the redo list, and traces each doubt back to the change that began it.
 import ./assessment { Assessment }
-import ./steps { File }
+import ./steps { File, Setting }
 
 // A difference between a step's record and the present.
 pub type Change =
@@ -8,6 +8,7 @@ pub type Change =
   | source_missing(file: Text)
   | input_edited(file: Text)
   | input_remade(file: Text, maker: Text)
+  | setting_changed(Setting)
   | output_missing(file: Text)
 
 // The steps that a change reaches in turn: `first`, then `skipped` others, and then `latest`.
@@ -42,6 +43,10 @@ pub fn explain(assessment: Assessment) -> List<List<Cause>> {
         :changed => changes.push(:own(change_to(assessment, input)))
         :in_doubt => doubts.push(:doubt(input.name, chain_to(assessment, explained, input)))
       }
+    }
+
+    for setting in step.settings {
+      if setting.has_changed() { changes.push(:own(:setting_changed(setting))) }
     }
 
     gone = step.outputs.filter(output => not assessment.snapshot.has(output.name))

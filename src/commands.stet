@@ -26,6 +26,33 @@ pub fn record(name: Str, recording: Recording) -> Text {
   printed
 }
 
+// Changes settings for every step that has them, or only for the one that's named.
+pub fn set(assignments: [Text], only: Text?) -> Text {
+  var printed = ""
+  Project.find().change((edit steps) => {
+    for assignment in assignments {
+      (name, some(value)) = assignment.cut('=')
+        else fail Refusal { message: "write a setting as NAME=VALUE, and not as {assignment}" }
+
+      var users = List<Text>()
+      for edit step in steps {
+        if (only is none or only == step.name) and step.want_setting(name, value) {
+          users.push(step.name)
+        }
+      }
+
+      if users.is_empty() {
+        called = if only is some(step) { "called {step} " } else { "" }
+        fail Refusal { message: "no step {called}was recorded with the setting {name}" }
+      }
+
+      printed += report.setting_set(name, value, users)
+    }
+  })
+
+  printed
+}
+
 // Also returns whether every output is current.
 pub fn status() -> (Text, Bool) {
   project = Project.find()
@@ -55,12 +82,15 @@ fn observe(project: Project, last: Step, recording: Recording) -> Step {
   }
 
   command = recording.command.map(line => Command { line, folder: project.working_folder() })
-  Step {
-    name: last.name,
+  var step = Step {
+    ..last,
     command: command else last.command,
     inputs: fingerprinted(project, inputs),
     outputs: fingerprinted(project, outputs),
   }
+
+  for name, value in Map.of_pairs(recording.settings) { step.use_setting(name, value) }
+  step
 }
 
 fn names(project: Project, typed: List<Text>?, last: [File]) -> List<Text> {

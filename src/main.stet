@@ -13,6 +13,7 @@ fn run(request: Request) -> u8 {
   match request {
     :init => print(commands.init())
     :record(step, recording) => print(commands.record(step, recording))
+    :set(settings, scope) => print(commands.set(settings, scope.step))
     :plan => print(commands.plan())
     :status(checking) => {
       (printed, is_current) = commands.status()

@@ -220,6 +220,56 @@ test "odd names and commands can't forge a line of the plan" with scenarios {
   })
 }
 
+test "a changed setting makes its step stale until the new value is recorded" with scenarios {
+  in_analysis(() => {
+    _ = stale("record plotting -s width=7 -s 'title=A = B'")
+    expect stale("set width=9 'title=A = B'") == """
+      Set width=9 for plotting.
+      Set title='A = B' for plotting.
+      """
+    expected = """
+      1 step to redo.
+
+      1. plotting (stale)
+         why   width has changed from 7 to 9
+         adapt Rscript plot.R
+         then  stale record plotting --setting width=9
+      """
+    expect stale("plan") == expected
+
+    for with_old_value in ["record plotting", "record plotting -s width=7"] {
+      expect stale(with_old_value).contains("  set  width=7        should be 9\n")
+      expect stale("plan") == expected
+    }
+
+    _ = stale("record plotting --setting width=9")
+    expect stale("plan") == "Nothing to redo."
+
+    // With no change waiting, she may simply run a step with another value.
+    _ = stale("record plotting --setting width=12")
+    expect stale("plan") == "Nothing to redo."
+  })
+}
+
+test "a setting is changed for all of its steps or for one, and can be changed back"
+    with scenarios {
+  in_analysis(() => {
+    _ = stale("record cleaning -s year=2025")
+    _ = stale("record plotting -s year=2025")
+    expect stale("set year=2026") == "Set year=2026 for plotting, cleaning."
+    expect stale("status").ends_with("\n2 stale, 1 possibly stale.")
+    expect stale("set year=2025 --step cleaning") == "Set year=2025 for cleaning."
+    expect stale("status").ends_with("\n2 current, 1 stale.")
+
+    expect_refusal("set year=1 yaer=2", "no step was recorded with the setting yaer")
+    expect_refusal(
+      "set year=1 --step summing",
+      "no step called summing was recorded with the setting year",
+    )
+    expect_refusal("set year", "write a setting as NAME=VALUE, and not as year")
+  })
+}
+
 test "damaged records are reported, and never overwritten" with scenarios {
   in_project(() => {
     write_file(".stale.json", "\{}")

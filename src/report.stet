@@ -5,12 +5,13 @@ import unicode
 import ./assessment { Assessment, Label, Labeled, Verdict }
 import ./causes { Cause, Change, explain }
 import ./plan { advise }
-import ./steps { Command, File, Step }
+import ./steps { Command, File, Setting, Step }
 
 // Says what was recorded, and how it compares with the step's last record.
 pub fn recorded(before: Step?, step: Step) -> Text {
-  rows =
-    file_rows("in", before?.inputs, step.inputs) + file_rows("out", before?.outputs, step.outputs)
+  rows = file_rows("in", before?.inputs, step.inputs)
+    + step.settings.map(setting => setting_row(setting))
+    + file_rows("out", before?.outputs, step.outputs)
   line("Recorded {step.name}.") + unicode.format_table(rows, [])
 }
 
@@ -28,6 +29,18 @@ fn file_rows(role: Str, before: List<File>?, files: [File]) -> List<List<Text>> 
 
   dropped = last.filter(file => unseen.has(file.name))
   rows + dropped.map(file => ["  {role}", file.name, "no longer listed"])
+}
+
+fn setting_row(setting: Setting) -> List<Text> {
+  var row: List<Text> = ["  set", assignment(setting.name, setting.used)]
+  if setting.has_changed() { row.push("should be {shlex.quote(setting.wanted)}") }
+  row
+}
+
+fn assignment(name: Str, value: Str) -> Text { "{shlex.quote(name)}={shlex.quote(value)}" }
+
+pub fn setting_set(name: Str, value: Str, steps: [Text]) -> Text {
+  line("Set {assignment(name, value)} for {steps.join(", ")}.")
 }
 
 const nothing_recorded = "Nothing is recorded yet. After you run a step, see `stale record --help`."
@@ -85,8 +98,15 @@ fn redo_entry(number: Int, step: Step, verdict: Verdict, causes: [Cause]) -> Tex
   label = if verdict.must_redo() { Label.stale } else { Label.possibly_stale }
   var entry = line("{number}. {step.name} ({label.words})")
   for cause in causes { entry += detail("why", cause_text(cause)) }
-  if step.command is some(command) { entry += command_detail("run", command) }
-  entry + detail("then", "stale record {shlex.quote(step.name)}")
+
+  // The recorded command may spell out a setting's old value.
+  changed = step.settings.filter(setting => setting.has_changed())
+  if step.command is some(command) {
+    entry += command_detail(if changed.is_empty() { "run" } else { "adapt" }, command)
+  }
+
+  options = changed.map(setting => " --setting {assignment(setting.name, setting.wanted)}")
+  entry + detail("then", "stale record {shlex.quote(step.name)}{options.join("")}")
 }
 
 fn cause_text(cause: Cause) -> Text {
@@ -106,7 +126,12 @@ table change_text(change: Change) -> Text {
   :source_missing(file)      => "{file} is missing, and no step makes it"
   :input_edited(file)        => "{file} was edited by hand"
   :input_remade(file, maker) => "{maker} has since made a different {file}"
+  :setting_changed(setting)  => setting_change_text(setting)
   :output_missing(file)      => "{file} is missing"
+}
+
+fn setting_change_text(setting: Setting) -> Text {
+  "{setting.name} has changed from {shlex.quote(setting.used)} to {shlex.quote(setting.wanted)}"
 }
 
 fn command_detail(heading: Str, command: Command) -> Text {

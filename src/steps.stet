@@ -6,10 +6,40 @@ pub type Fingerprint = Text
 // `name` is a path from the project's top, or an absolute one for a file outside the project.
 pub data File { name: Text, fingerprint: Fingerprint }
 
+// `used` is the value that the step ran with, and `wanted` is the one that it should run with.
+pub data Setting { name: Text, used: Text, wanted: Text }
+
+pub fn Setting.has_changed(self) -> Bool { @used != @wanted }
+
 // A reminder of how a step was run, and in which of the project's folders. It's never executed.
 pub data Command { line: Text, folder: Text = "" }
 
-pub data Step { name: Text, command: Command? = none, inputs: List<File> = [], outputs: List<File> }
+pub data Step {
+  name: Text,
+  command: Command? = none,
+  inputs: List<File> = [],
+  settings: List<Setting> = [],
+  outputs: List<File>,
+}
+
+// Notes the value that the step has just run with. A value that was asked for stays wanted until
+// it's used, so repeating an old command can't make the step current.
+pub fn Step.use_setting(edit self, name: Str, value: Str) {
+  edit setting = @settings.first_where(each => each.name == name) else {
+    @settings.push(Setting { name, used: value, wanted: value })
+    return
+  }
+
+  if not setting.has_changed() { setting.wanted = value }
+  setting.used = value
+}
+
+// Asks for a value from now on. Returns false if the step has no such setting.
+pub fn Step.want_setting(edit self, name: Str, value: Str) -> Bool {
+  edit setting = @settings.first_where(each => each.name == name) else return false
+  setting.wanted = value
+  true
+}
 
 // The fingerprints that the files have now, by name. A missing file has no entry. It has no times,
 // so nothing that's worked out from it can tell that a file was touched.
