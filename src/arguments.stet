@@ -3,11 +3,14 @@ import cli
 
 // Remembers what produced each generated file, and says what needs redoing.
 pub type Request =
-  | init  // start a project in this folder
+  | init                               // start a project in this folder
   | record(step: StepName, Recording)  // record a step that you've just run
   | set(settings: Assignments, Scope)  // change settings, so that the steps that use them are stale
-  | status(Checking)  // label each output current, stale, possibly stale or edited by hand
-  | plan  // list the steps to redo, in order, and say why
+  // label each output current, stale, possibly stale or edited by hand
+  | status(file: List<cli.File>, Checking)
+  | plan(file: List<cli.File>)  // list the steps to redo, in order, and say why
+  | show(file: List<cli.File>)  // print the inputs and settings that produced each output
+  | forget(step: Text)          // drop a step's record, and leave its files alone
 
 // The plan prints a step's name as an argument, where a dash would make it an option.
 type StepName = Text

@@ -1,4 +1,5 @@
 // What each command does. Each returns the text to print.
+import cli
 import ./arguments { Recording }
 import ./assessment { Assessment }
 import ./pipeline { Pipeline }
@@ -54,20 +55,53 @@ pub fn set(assignments: [Text], only: Text?) -> Text {
 }
 
 // Also returns whether every output is current.
-pub fn status() -> (Text, Bool) {
-  project = Project.find()
-  outputs = assess(project, Pipeline.of(project.load())).outputs()
+pub fn status(files: [cli.File]) -> (Text, Bool) {
+  outputs = assess(files).outputs()
   (report.status(outputs), outputs.all(output => output.label is :current))
 }
 
-pub fn plan() -> Text {
+pub fn plan(files: [cli.File]) -> Text { report.plan(assess(files)) }
+
+pub fn show(files: [cli.File]) -> Text {
   project = Project.find()
-  report.plan(assess(project, Pipeline.of(project.load())))
+  pipeline = Pipeline.of(project.load())
+  if files.is_empty() { return report.records(pipeline.steps) }
+  report.records(makers(project, pipeline, files).map(at => pipeline.steps[at]))
 }
 
-fn assess(project: Project, take pipeline: Pipeline) -> Assessment {
+pub fn forget(name: Str) -> Text {
+  Project.find().change((edit steps) => {
+    at = steps.find_where(step => step.name == name)
+      else fail Refusal { message: "no step is called {name}" }
+
+    _ = steps.remove(at)
+  })
+
+  report.forgotten(name)
+}
+
+// Assesses these outputs and all that they depend on, or the whole project if there are none.
+fn assess(files: [cli.File]) -> Assessment {
+  project = Project.find()
+  var pipeline = Pipeline.of(project.load())
+  if not files.is_empty() {
+    pipeline = pipeline.needed_for(makers(project, pipeline, files))
+  }
+
   snapshot = project.snapshot(pipeline.file_names())
   Assessment.of(pipeline, snapshot)
+}
+
+// Returns the positions of the steps that make these files, each once.
+fn makers(project: Project, pipeline: Pipeline, files: [cli.File]) -> List<Int> {
+  var found = Set<Int>()
+  for file in files {
+    name = project.name_of(file.text())
+    origin = pipeline.origin_of(name) else fail Refusal { message: "no step makes {name}" }
+    found.add(origin.step)
+  }
+
+  found.keys()
 }
 
 // Returns a step's new record. Whatever the command line leaves out is as it was last time.

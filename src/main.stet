@@ -14,12 +14,14 @@ fn run(request: Request) -> u8 {
     :init => print(commands.init())
     :record(step, recording) => print(commands.record(step, recording))
     :set(settings, scope) => print(commands.set(settings, scope.step))
-    :plan => print(commands.plan())
-    :status(checking) => {
-      (printed, is_current) = commands.status()
+    :status(files, checking) => {
+      (printed, is_current) = commands.status(files)
       print(printed)
       if checking.check and not is_current { return 1 }
     }
+    :plan(files) => print(commands.plan(files))
+    :show(files) => print(commands.show(files))
+    :forget(step) => print(commands.forget(step))
   }
 
   0

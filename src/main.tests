@@ -270,6 +270,55 @@ test "a setting is changed for all of its steps or for one, and can be changed b
   })
 }
 
+test "naming an output narrows status and plan to what it depends on" with scenarios {
+  in_analysis(() => {
+    write_file("style", "new")
+    expect stale("status --check ./summary") == """
+      current  clean    from cleaning
+      current  summary  from summing
+
+      2 current.
+      """
+    expect stale("plan summary") == "Nothing to redo."
+    expect stale("plan chart clean") == stale("plan")
+    expect_refusal("plan raw", "no step makes raw")
+  })
+}
+
+test "show says what produced an output" with scenarios {
+  in_analysis(() => {
+    _ = stale("record cleaning -s year=2025")
+    _ = stale("set year=2026")
+
+    // These are the SHA-256 digests of "1" and "2".
+    expect stale("show clean") == """
+      cleaning
+         run   python clean.py
+         in    6b86b273ff34  raw
+         set   year=2025 (should be 2026)
+         out   d4735e3a265e  clean
+      """
+    expect stale("show") == stale("show clean summary chart clean")
+  })
+}
+
+test "a forgotten step's outputs become sources" with scenarios {
+  in_analysis(() => {
+    write_file("raw", "new")
+    expect stale("forget cleaning") == "Forgot cleaning. Its files are still there."
+    expect stale("status").ends_with("\n2 current.")
+    write_file("clean", "new")
+    expect stale("plan").contains("why   clean has changed\n")
+    expect_refusal("forget cleaning", "no step is called cleaning")
+  })
+}
+
+test "an empty project says how to begin" with scenarios {
+  in_project(() => {
+    expect stale(each("status", "plan", "show")).starts_with("Nothing is recorded yet.")
+  })
+}
+
 test "damaged records are reported, and never overwritten" with scenarios {
   in_project(() => {
     write_file(".stale.json", "\{}")

@@ -73,3 +73,17 @@ pub fn Pipeline.file_names(self) -> List<Text> {
 
 // Returns none for a source, which is a file that no step makes.
 pub fn Pipeline.origin_of(self, file: Str) -> read Origin? { @origins.get(file) }
+
+// Keeps only the steps at these positions, and those that they depend on.
+pub fn Pipeline.needed_for(self, goals: [Int]) -> Pipeline {
+  needs = graph.Graph.of(@steps, (edit edges, step) => {
+    edges.add_all(step.inputs.filter_map(input => @origin_of(input.name)?.step))
+  })
+
+  var needed = Pipeline {}
+  for at, is_needed in needs.reached(goals) {
+    if is_needed { needed.push(@steps[at]) }
+  }
+
+  needed
+}

@@ -45,6 +45,28 @@ pub fn setting_set(name: Str, value: Str, steps: [Text]) -> Text {
 
 const nothing_recorded = "Nothing is recorded yet. After you run a step, see `stale record --help`."
 
+pub fn records(steps: [Step]) -> Text {
+  if steps.is_empty() { return line(nothing_recorded) }
+  steps.map(step => record_entry(step)).join("\n")
+}
+
+fn record_entry(step: Step) -> Text {
+  var entry = line(step.name)
+  if step.command is some(command) { entry += command_detail("run", command) }
+  for input in step.inputs { entry += detail("in", fingerprinted(input)) }
+  for setting in step.settings {
+    wanted = if setting.has_changed() { " (should be {shlex.quote(setting.wanted)})" } else { "" }
+    entry += detail("set", assignment(setting.name, setting.used) + wanted)
+  }
+
+  for output in step.outputs { entry += detail("out", fingerprinted(output)) }
+  entry
+}
+
+fn fingerprinted(file: File) -> Text { "{file.fingerprint.first_bytes(12)}  {file.name}" }
+
+pub fn forgotten(step: Str) -> Text { line("Forgot {step}. Its files are still there.") }
+
 pub fn status(outputs: [Labeled]) -> Text {
   if outputs.is_empty() { return line(nothing_recorded) }
   counts = Label.all.filter_map(label => {
@@ -135,7 +157,12 @@ fn setting_change_text(setting: Setting) -> Text {
 }
 
 fn command_detail(heading: Str, command: Command) -> Text {
-  var printed = if command.folder.is_empty() { "" } else { detail("in", "{command.folder}/") }
+  var printed = if command.folder.is_empty() {
+    ""
+  } else {
+    detail("cd", shlex.quote(command.folder))
+  }
+
   for at, part in command.line.lines() {
     printed += detail(if at == 0 { heading } else { "" }, part)
   }

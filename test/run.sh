@@ -46,4 +46,4 @@ expect_text out 'stale  figures/chart.svg'
 expect_exit 0 "$PROGRAM" record plot --command 'Rscript plot.R'
 rm chart.svg
 expect_exit 0 "$PROGRAM" plan
-expect_text out 'in    figures/'
+expect_text out 'cd    figures'
