@@ -85,6 +85,7 @@ fn state_of(pipeline: Pipeline, snapshot: Snapshot, earlier: [Verdict], input: F
   origin = pipeline.origin_of(input.name)
   now = snapshot.get(input.name) else {
     made = origin else return :missing
+    if snapshot.has(made.output.name) { return :missing }  // Only a link to it is gone.
 
     // A deleted output will be made again, so it's judged by what its step made last time.
     return if made.output.fingerprint == input.fingerprint { :in_doubt } else { :changed }

@@ -5,7 +5,7 @@ import ./assessment { Assessment }
 import ./pipeline { Pipeline }
 import ./project { Project, Refusal, create_here, records_name }
 import ./report
-import ./steps { Command, File, Step }
+import ./steps { Command, File, Step, file_names }
 
 pub fn init() -> Text {
   create_here()
@@ -20,7 +20,7 @@ pub fn record(name: Str, recording: Recording) -> Text {
     before = if at is some(known) { some(copy steps[known]) } else { none }
     step = observe(project, before else Step { name, outputs: [] }, recording)
     if at is some(known) { steps[known] = step } else { steps.push(step) }
-    _ = Pipeline.of(steps)  // A record that would tangle the steps is refused.
+    _ = arrange(project, steps)  // A record that would tangle the steps is refused.
     printed = report.recorded(before, step)
   })
 
@@ -64,7 +64,7 @@ pub fn plan(files: [cli.File]) -> Text { report.plan(assess(files)) }
 
 pub fn show(files: [cli.File]) -> Text {
   project = Project.find()
-  pipeline = Pipeline.of(project.load())
+  pipeline = arrange(project, project.load())
   if files.is_empty() { return report.records(pipeline.steps) }
   report.records(makers(project, pipeline, files).map(at => pipeline.steps[at]))
 }
@@ -80,15 +80,19 @@ pub fn forget(name: Str) -> Text {
   report.forgotten(name)
 }
 
+fn arrange(project: Project, steps: [Step]) -> Pipeline {
+  Pipeline.of(steps, project.links(file_names(steps)))
+}
+
 // Assesses these outputs and all that they depend on, or the whole project if there are none.
 fn assess(files: [cli.File]) -> Assessment {
   project = Project.find()
-  var pipeline = Pipeline.of(project.load())
+  var pipeline = arrange(project, project.load())
   if not files.is_empty() {
-    pipeline = pipeline.needed_for(makers(project, pipeline, files))
+    pipeline = Pipeline.of(pipeline.needed_for(makers(project, pipeline, files)), pipeline.links)
   }
 
-  snapshot = project.snapshot(pipeline.file_names())
+  snapshot = project.snapshot(file_names(pipeline.steps))
   Assessment.of(pipeline, snapshot)
 }
 
@@ -97,7 +101,9 @@ fn makers(project: Project, pipeline: Pipeline, files: [cli.File]) -> List<Int> 
   var found = Set<Int>()
   for file in files {
     name = project.name_of(file.text())
-    origin = pipeline.origin_of(name) else fail Refusal { message: "no step makes {name}" }
+    links = project.links([name])
+    origin = pipeline.origin_of(links.resolve(name))
+      else fail Refusal { message: "no step makes {name}" }
     found.add(origin.step)
   }
 
@@ -109,8 +115,8 @@ fn observe(project: Project, last: Step, recording: Recording) -> Step {
   lists = recording.file_lists()
     else fail Refusal { message: "put --in or --out before the names of files" }
 
-  inputs = names(project, lists.inputs, last.inputs)
-  outputs = names(project, lists.outputs, last.outputs)
+  inputs = chosen_names(project, lists.inputs, last.inputs)
+  outputs = chosen_names(project, lists.outputs, last.outputs)
   if outputs.is_empty() {
     fail Refusal { message: "say which files {last.name} wrote, with --out FILE..." }
   }
@@ -127,18 +133,18 @@ fn observe(project: Project, last: Step, recording: Recording) -> Step {
   step
 }
 
-fn names(project: Project, typed: List<Text>?, last: [File]) -> List<Text> {
+fn chosen_names(project: Project, typed: List<Text>?, last: [File]) -> List<Text> {
   paths = typed else return last.map(file => file.name)
   Set.of(paths.map(path => project.name_of(path))).keys()
 }
 
-fn fingerprinted(project: Project, file_names: [Text]) -> List<File> {
-  if file_names.has(records_name) {
+fn fingerprinted(project: Project, names: [Text]) -> List<File> {
+  if names.has(records_name) {
     fail Refusal { message: "{records_name} changes with every record, so it can't be tracked" }
   }
 
-  snapshot = project.snapshot(file_names)
-  file_names.map(name => {
+  snapshot = project.snapshot(names)
+  names.map(name => {
     fingerprint = snapshot.get(name) else fail Refusal { message: "{name} doesn't exist" }
     File { name, fingerprint }
   })

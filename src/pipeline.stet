@@ -1,13 +1,14 @@
 // The recorded steps, in an order in which they can be run.
 import graph
-import ./steps { File, Step }
+import ./steps { File, Links, Step }
 
 // Where a generated file comes from: its step's position, and what that step recorded of it.
 pub data Origin { step: Size, output: File }
 
 pub type Pipeline {
   pub readonly steps: List<Step> = [],
-  pub readonly origins: Map<Text, Origin> = Map(),
+  pub readonly links: Links,
+  pub readonly origins: Map<Text, Origin> = Map(),  // by resolved name
 }
 
 // Why some steps don't make a pipeline.
@@ -28,33 +29,33 @@ pub fn Tangle.message(self) -> Text {
 }
 
 // Puts each step after those whose outputs it reads, and otherwise keeps to the given order.
-pub fn Pipeline.of(steps: [Step]) -> Pipeline {
-  makers = makers_of(steps)
+pub fn Pipeline.of(steps: [Step], links: Links = Links {}) -> Pipeline {
+  makers = makers_of(steps, links)
   needs = graph.Graph.of(steps, (edit edges, step) => {
-    edges.add_all(step.inputs.filter_map(input => makers.get(input.name)))
+    edges.add_all(step.inputs.filter_map(input => makers.get(links.resolve(input.name))))
   })
 
   order = needs.reverse_toposort() catch cycle {
     fail Tangle.cycle(cycle.nodes.map(at => steps[at].name))
   }
 
-  var pipeline = Pipeline {}
+  var pipeline = Pipeline { links }
   for at in order { pipeline.push(steps[at]) }
   pipeline
 }
 
-// Maps each generated file to the position of the one step that makes it.
-fn makers_of(steps: [Step]) -> Map<Text, Int> {
+// Maps each generated file's resolved name to the position of the one step that makes it.
+fn makers_of(steps: [Step], links: Links) -> Map<Text, Int> {
   var names = Set<Text>(), makers = Map<Text, Int>()
   for at, step in steps {
     if names.has(step.name) { fail Tangle.same_name(step.name) }
     names.add(step.name)
     for output in step.outputs {
-      if makers.get(output.name) is some(first) {
+      if makers.get(links.resolve(output.name)) is some(first) {
         fail Tangle.same_output(output.name, steps[first].name, step.name)
       }
 
-      makers[output.name] = at
+      makers[links.resolve(output.name)] = at
     }
   }
 
@@ -62,28 +63,27 @@ fn makers_of(steps: [Step]) -> Map<Text, Int> {
 }
 
 fn Pipeline.push(edit self, step: Step) {
-  for output in step.outputs { @origins[output.name] = Origin { step: @steps.size, output } }
+  for output in step.outputs {
+    @origins[@links.resolve(output.name)] = Origin { step: @steps.size, output }
+  }
+
   @steps.push(step)
 }
 
-// The names of all the inputs and outputs, with repeats.
-pub fn Pipeline.file_names(self) -> List<Text> {
-  @steps.flat_map(step => (step.inputs + step.outputs).map(file => file.name))
-}
-
 // Returns none for a source, which is a file that no step makes.
-pub fn Pipeline.origin_of(self, file: Str) -> read Origin? { @origins.get(file) }
+pub fn Pipeline.origin_of(self, file: Str) -> read Origin? { @origins.get(@links.resolve(file)) }
 
-// Keeps only the steps at these positions, and those that they depend on.
-pub fn Pipeline.needed_for(self, goals: [Int]) -> Pipeline {
-  needs = graph.Graph.of(@steps, (edit edges, step) => {
-    edges.add_all(step.inputs.filter_map(input => @origin_of(input.name)?.step))
-  })
-
-  var needed = Pipeline {}
-  for at, is_needed in needs.reached(goals) {
-    if is_needed { needed.push(@steps[at]) }
+// Returns the steps at these positions, and those that they depend on.
+pub fn Pipeline.needed_for(self, goals: [Int]) -> List<Step> {
+  var is_needed = List.filled(@steps.size, false), needed = List<Step>()
+  for goal in goals { is_needed[goal] = true }
+  for at, step in reverse @steps {
+    if not is_needed[at] { continue }
+    needed.push(step)
+    for input in step.inputs {
+      if @origin_of(input.name) is some(origin) { is_needed[origin.step] = true }
+    }
   }
 
-  needed
+  needed.reversed()
 }

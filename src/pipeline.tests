@@ -31,3 +31,15 @@ test "steps that can't be put in order are refused" {
     "a", "c", "b",
   ])
 }
+
+test "two names of one file are the same file" {
+  links = Links { targets: Map.of_pairs([("latest", "x")]) }
+  pipeline = Pipeline.of([step("b", "latest", "y"), step("a", "", "x")], links)
+  expect pipeline.steps.map(each => each.name) == ["a", "b"]
+  expect pipeline.origin_of("latest")?.output.name == "x"
+  expect Pipeline.of([step("a", "", "x"), step("b", "", "latest")], links) fails :same_output(
+    "latest",
+    "a",
+    "b",
+  )
+}

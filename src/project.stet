@@ -6,7 +6,7 @@ import io
 import json { Json }
 import sha256
 import system
-import ./steps { Fingerprint, Snapshot, Step }
+import ./steps { Fingerprint, Links, Snapshot, Step }
 
 pub const records_name = ".stale.json"
 
@@ -53,14 +53,45 @@ pub fn Project.change<E>(self, apply: fn(edit List<Step>) fails E) {
 
 fn encode(steps: [Step]) -> Text { json.pretty(json.encode(Records { steps })) + "\n" }
 
-// Returns the name that the records use for a path that was typed in the working folder.
+// Returns the name that the records use for a path that was typed in the working folder. Links stay
+// in the name where they can, so that pointing one at other data is noticed.
 pub fn Project.name_of(self, typed: Str) -> Text {
   var at = if typed.starts_with("/") { "/" } else { copy @here }
   for part in typed.split('/') {
-    if part == ".." { at = parent(at) } else if part != "" and part != "." { at = join(at, part) }
+    if part == "" or part == "." { continue }
+    at = if part == ".." { parent(resolved(at)) } else { join(at, part) }
+
+    // The project itself may be reached through a link, as it often is in $PWD.
+    if not at.starts_with(join(@top, "")) and resolved(at) == @top { at = @top }
   }
 
   @from_top(at)
+}
+
+// Finds where these names lead now.
+pub fn Project.links(self, names: [Text]) -> Links {
+  var links = Links {}
+  for name in names {
+    target = @from_top(resolved(@absolute(name)))
+    if target != name { links.targets[name] = target }
+  }
+
+  links
+}
+
+// Follows the links in a path, even to a file that's missing, as a deleted output is.
+fn resolved(absolute: Str) -> Text {
+  io.real_path(path(absolute)) catch io.Error { reason: :missing | :not_folder, .. } {
+    folder = resolved(parent(absolute))
+    at = join(folder, absolute.cut_last('/').1 else panic("the path is absolute"))
+    if not is_link(at) { return at }
+    target = system.decode_file_name(file_details.link_target(path(at)))
+    resolved(if target.starts_with("/") { target } else { join(folder, target) })
+  }
+}
+
+fn is_link(absolute: Str) -> Bool {
+  io.exists(path(absolute)) and io.stat_no_follow(path(absolute))?.kind == :link
 }
 
 // The working folder's path from the project's top, which is empty at the top itself.
@@ -70,10 +101,9 @@ pub fn Project.working_folder(self) -> Text {
 
 // Reads the named files in full. Sizes and times are no shortcut, since an edit can keep both.
 pub fn Project.snapshot(self, names: [Text]) -> Snapshot {
-  distinct = Set.of(names).keys()
   var found = Map<Text, Fingerprint>()
-  for at, now in cores.map(distinct.map(name => @path_of(name)), file => fingerprint(file)) {
-    if now is some(contents) { found[distinct[at]] = contents }
+  for at, now in cores.map(names.map(name => @path_of(name)), file => fingerprint(file)) {
+    if now is some(contents) { found[names[at]] = contents }
   }
 
   found
@@ -94,9 +124,11 @@ fn Project.from_top(self, absolute: Str) -> Text {
   absolute.strip_prefix(join(@top, "")) else absolute
 }
 
-fn Project.path_of(self, name: Str) -> Path {
-  path(if name.starts_with("/") { name } else { join(@top, name) })
+fn Project.absolute(self, name: Str) -> Text {
+  if name.starts_with("/") { name } else { join(@top, name) }
 }
+
+fn Project.path_of(self, name: Str) -> Path { path(@absolute(name)) }
 
 // A step may read any file that its user can, so the records may name any.
 fn path(absolute: Str) -> Path { system.any_path(absolute) }

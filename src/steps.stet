@@ -22,6 +22,11 @@ pub data Step {
   outputs: List<File>,
 }
 
+// The names of all the inputs and outputs of these steps, each once.
+pub fn file_names(steps: [Step]) -> List<Text> {
+  Set.of(steps.flat_map(step => (step.inputs + step.outputs).map(file => file.name))).keys()
+}
+
 // Notes the value that the step has just run with. A value that was asked for stays wanted until
 // it's used, so repeating an old command can't make the step current.
 pub fn Step.use_setting(edit self, name: Str, value: Str) {
@@ -40,6 +45,12 @@ pub fn Step.want_setting(edit self, name: Str, value: Str) -> Bool {
   setting.wanted = value
   true
 }
+
+// Where names lead once symbolic links are followed. A name that has no link in it has no entry.
+pub data Links { targets: Map<Text, Text> = Map() }
+
+// Two names are of the same file if they resolve to the same text.
+pub fn Links.resolve(self, name: Str) -> Str { @targets.get(name) else name }
 
 // The fingerprints that the files have now, by name. A missing file has no entry. It has no times,
 // so nothing that's worked out from it can tell that a file was touched.
