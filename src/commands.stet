@@ -20,8 +20,8 @@ pub fn record(name: Str, recording: Recording) -> Text {
     before = if at is some(known) { some(copy steps[known]) } else { none }
     step = observe(project, before else Step { name, outputs: [] }, recording)
     if at is some(known) { steps[known] = step } else { steps.push(step) }
-    _ = arrange(project, steps)  // A record that would tangle the steps is refused.
-    printed = report.recorded(before, step)
+    pipeline = arrange(project, steps)  // This refuses a record that would tangle the steps.
+    printed = report.recorded(before, step) + report.readers(pipeline.readers_of(name))
   })
 
   printed
@@ -87,9 +87,11 @@ fn arrange(project: Project, steps: [Step]) -> Pipeline {
 // Assesses these outputs and all that they depend on, or the whole project if there are none.
 fn assess(files: [cli.File]) -> Assessment {
   project = Project.find()
-  var pipeline = arrange(project, project.load())
-  if not files.is_empty() {
-    pipeline = Pipeline.of(pipeline.needed_for(makers(project, pipeline, files)), pipeline.links)
+  whole = arrange(project, project.load())
+  pipeline = if files.is_empty() {
+    whole
+  } else {
+    Pipeline.of(whole.needed_for(makers(project, whole, files)), whole.links)
   }
 
   snapshot = project.snapshot(file_names(pipeline.steps))

@@ -173,12 +173,12 @@ test "a change spreads one step at a time, and stops where a result is identical
   in_analysis(() => {
     write_file("raw", "new")
     write_file("clean", "different")
-    _ = stale("record cleaning")
+    expect stale("record cleaning").ends_with("  out  clean  changed\nNow stale: summing")
     expect stale("plan").contains("""
       1. summing (stale)
          why   cleaning has since made a different clean
       """)
-    _ = stale("record summing")
+    expect stale("record summing").ends_with("  out  summary  identical\nNo change for: plotting")
     expect stale("plan") == "Nothing to redo."
   })
 }

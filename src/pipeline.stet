@@ -87,3 +87,19 @@ pub fn Pipeline.needed_for(self, goals: [Int]) -> List<Step> {
 
   needed.reversed()
 }
+
+// A step that reads another's outputs, and whether it read just what that step last made.
+pub data Reader { step: Text, read_the_same: Bool }
+
+pub fn Pipeline.readers_of(self, maker: Str) -> List<Reader> {
+  @steps.filter_map(step => {
+    matches = step.inputs.filter_map(input => {
+      origin = try @origin_of(input.name)
+      if @steps[origin.step].name != maker { return none }
+      origin.output.fingerprint == input.fingerprint
+    })
+
+    if matches.is_empty() { return none }
+    Reader { step: step.name, read_the_same: not matches.has(false) }
+  })
+}

@@ -4,6 +4,7 @@ import shlex
 import unicode
 import ./assessment { Assessment, Label, Labeled, Verdict }
 import ./causes { Cause, Change, explain }
+import ./pipeline { Reader }
 import ./plan { advise }
 import ./steps { Command, File, Setting, Step }
 
@@ -13,6 +14,16 @@ pub fn recorded(before: Step?, step: Step) -> Text {
     + step.settings.map(setting => setting_row(setting))
     + file_rows("out", before?.outputs, step.outputs)
   line("Recorded {step.name}.") + unicode.format_table(rows, [])
+}
+
+// Says what a step's new results mean for the steps that read them.
+pub fn readers(all_readers: [Reader]) -> Text {
+  same = all_readers.filter(reader => reader.read_the_same).map(reader => reader.step)
+  different = all_readers.filter(reader => not reader.read_the_same).map(reader => reader.step)
+  var printed = ""
+  if not same.is_empty() { printed += line("No change for: {same.join(", ")}") }
+  if not different.is_empty() { printed += line("Now stale: {different.join(", ")}") }
+  printed
 }
 
 fn file_rows(role: Str, before: List<File>?, files: [File]) -> List<List<Text>> {
