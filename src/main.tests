@@ -2,6 +2,7 @@
 import server/scenarios {
   CommandResult, main_host, read_file, remove_file, run_command, start_command, write_file,
 }
+import ./analyst { Event, FileNumber, StepNumber, World, file_count, maker, outputs, step_count }
 
 // Runs a test in a new project, whose files are there but not yet recorded.
 fn in_project(scene: fn()) {
@@ -331,5 +332,112 @@ test "a reader that goes away ends the tool with 141" with scenarios {
     process = start_command("record a -o clean")
     process.close_output()
     expect process.wait_for_exit(1m) == 141
+  })
+}
+
+// Runs a test in a project that has the model's files and steps, which are recorded last first.
+fn in_world(world: World, scene: fn()) {
+  in_project(() => {
+    for file in 0..file_count { write_file("f{file}", "0") }
+    for step in reverse 0..step_count {
+      inputs = world.inputs[step].map(file => "f{file}").join(" ")
+      written = outputs(step).map(file => "f{file}").join(" ")
+      _ = stale("record s{step} --in {inputs} --out {written} --setting n=0")
+    }
+
+    scene()
+  })
+}
+
+// Has something happen both in the model and in the project.
+fn happen(edit world: World, event: Event) {
+  if not world.apply(event) { return }
+  match event {
+    :write(file, value) => write_file("f{file}", "{value}")
+    :delete(file) => if read_file("f{file}") is not none { remove_file("f{file}") }
+    :set(step, value) => _ = stale("set n={value} --step s{step}")
+    :run(step) => {
+      for file in outputs(step) {
+        write_file("f{file}", "{world.files[file] else panic("it was just written")}")
+      }
+
+      _ = stale("record s{step} --setting n={world.settings[step]}")
+    }
+  }
+}
+
+// Returns the step that a line of the plan recommends, as "2. s3 (stale)" does.
+fn recommended(line: Str) -> StepNumber? {
+  if line.starts_with(" ") { return none }
+  StepNumber.of(try (try line.cut_text(". s").1).cut(' ').0.to_int())
+}
+
+fn expect_agreement(world: World) {
+  rows = stale("status").lines().map(row => row.words().list().join(" "))
+  expect rows.size == 2 * step_count + 2
+  for file in 2..file_count {
+    expect rows.has("{world.label(file)} f{file} from s{maker(file)}")
+  }
+
+  var listed = List<Int>(), flagged = List<Text>()
+  for line in stale("plan").lines() {
+    if line.strip_prefix("!  ") is some(warning) { flagged.push(warning.cut(' ').0) }
+    step = recommended(line) else continue
+    expect not listed.any(earlier => world.depends(earlier, step))
+    for file in outputs(step) {
+      expect flagged.has("f{file}") == (world.label(file) == "edited by hand")
+    }
+
+    listed.push(step)
+  }
+
+  for step in 0..step_count {
+    expect listed.count(each => each == step) == if world.is_due(step) { 1 } else { 0 }
+  }
+
+  for file in 2..file_count {
+    expect flagged.has("f{file}") == (world.label(file) == "edited by hand")
+  }
+}
+
+test "status and plan agree with the model, whatever the analyst does" (
+  reads: List<(StepNumber, FileNumber)>,
+  events: List<Event>,
+) with scenarios {
+  var world = World.new(reads)
+  in_world(copy world, () => {
+    for event in events {
+      happen(edit world, event)
+      expect_agreement(world)
+    }
+  })
+}
+
+// This doesn't use the model's labels, so it would catch a rule that's wrong in both.
+test "following the plan gives the same files as running everything again" (
+  reads: List<(StepNumber, FileNumber)>,
+  events: List<Event>,
+) with scenarios {
+  var world = World.new(reads)
+  in_world(copy world, () => {
+    for event in events { happen(edit world, event) }
+    for source in 0..2 {
+      if world.files[source] is none { happen(edit world, :write(source, 0)) }
+    }
+
+    // She gives up her hand edits, since no run would make them again.
+    for row in stale("status").lines() {
+      rest = row.strip_prefix("edited by hand  f") else continue
+      happen(edit world, :delete(rest.cut(' ').0.to_int() else panic("it's a file's number")))
+    }
+
+    expected = world.rebuilt()
+    for step in stale("plan").lines().filter_map(line => recommended(line)) {
+      // She skips a step whose doubts have been cleared in the meantime.
+      if stale("plan").contains(". s{step} (") { happen(edit world, :run(step)) }
+    }
+
+    expect world.files == expected
+    expect stale("plan") == "Nothing to redo."
   })
 }
