@@ -1,6 +1,7 @@
 // These tests run the real main on a simulated machine, in the folder /here.
 import server/scenarios {
-  CommandResult, main_host, read_file, remove_file, run_command, start_command, write_file,
+  CommandResult, check_all_or_nothing, check_concurrent, main_host, read_file, remove_file,
+  run_command, start_command, write_file,
 }
 import ./analyst { Event, FileNumber, StepNumber, World, file_count, maker, outputs, step_count }
 
@@ -440,4 +441,38 @@ test "following the plan gives the same files as running everything again" (
     expect world.files == expected
     expect stale("plan") == "Nothing to redo."
   })
+}
+
+// Every command that changes the records, one that clashes with another, and one that only reads.
+table Concurrent | arguments: Str {
+  record_new     | "record extra -i chart -o extra"
+  record_clash   | "record rival -o extra"
+  record_again   | "record cleaning -s year=2024"
+  set            | "set year=2026"
+  forget         | "forget cleaning"
+  status         | "status"
+}
+
+fn in_busy_analysis(scene: fn()) {
+  in_analysis(() => {
+    write_file("extra", "6")
+    _ = stale("record cleaning -s year=2025")
+    scene()
+  })
+}
+
+test "two commands at once act as if one ran after the other" (
+  first: Concurrent,
+  second: Concurrent,
+) with scenarios {
+  in_busy_analysis(() => check_concurrent(first.arguments, second.arguments, reads: ["show"]))
+}
+
+test "whatever fails, the records are the old ones or the new ones" with scenarios {
+  command = each("record extra -i chart -o extra", "set year=2026", "forget cleaning")
+  in_busy_analysis(() => check_all_or_nothing(command, reads: ["show"]))
+}
+
+test "whatever fails, a project is started or it isn't" with scenarios {
+  scenarios.run(main, autostart: false, () => check_all_or_nothing("init", reads: ["show"]))
 }

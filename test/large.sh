@@ -1,0 +1,42 @@
+#!/bin/sh
+# Runs each command on a chain of 20,000 steps, and on a file of 1 GB.
+set -eu
+
+# The records are written directly, last step first. Every file is empty.
+steps=20000
+empty=e3b0c44298fc1c149afbf4c8996fb92427ae41e4649b934ca495991b7852b855
+seq 0 "$steps" | sed 's/^/f/' | xargs touch
+awk -v steps="$steps" -v empty="$empty" '
+  function file(n) { return "[{\"name\":\"f" n "\",\"fingerprint\":\"" empty "\"}]" }
+  BEGIN {
+    print "{\"steps\":["
+    for (n = steps; n > 0; n--) {
+      print "{\"name\":\"s" n "\",\"inputs\":" file(n - 1) ",\"outputs\":" file(n) "}" (n > 1 ? "," : "")
+    }
+    print "]}"
+  }' > .stale.json
+
+"$PROGRAM" status --check > out
+echo changed > f0
+"$PROGRAM" status > out
+[ "$(tail -n 1 out)" = "1 stale, $((steps - 1)) possibly stale." ]
+"$PROGRAM" plan "f$steps" > out
+seq "$steps" | sed 's/^/s/' > expected
+awk '$1 == "then" { print $4 }' out | cmp - expected
+grep -q '^   why   f0 has changed -> s1 -> (19993 more) -> s19995 .* -> f19999 may change$' out
+"$PROGRAM" show > out
+"$PROGRAM" record s1 --setting n=1 > out
+"$PROGRAM" set n=1 > out
+[ "$("$PROGRAM" plan)" = "Nothing to redo." ]
+"$PROGRAM" forget s1 > out
+
+# One step with very many inputs.
+"$PROGRAM" record wide --in f* --out expected > out
+"$PROGRAM" status --check > out
+
+# A change in the last byte of a large file is seen.
+dd if=/dev/null of=big bs=1 seek=1000000000 2> /dev/null
+"$PROGRAM" record wide --in big > out
+printf x | dd of=big bs=1 seek=999999999 conv=notrunc 2> /dev/null
+"$PROGRAM" plan expected > out
+grep -q 'big has changed' out
