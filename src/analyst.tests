@@ -1,5 +1,5 @@
 // A model of an analyst's project, written from SPEC.md and NOTES.md. It shares no code with the
-// program, and main.tests compares the two.
+// program, and main.tests and assessment.tests compare the two.
 //
 // Files are numbered. 0 and 1 are sources, and step s writes 2s + 2 and 2s + 3. Each holds a small
 // number, so that a redone step often gives identical results.
@@ -18,19 +18,21 @@ pub type Event =
   | run(StepNumber)
 
 // All the files and the step's setting, just after a step ran.
-data Run { files: List<Int?>, setting: Int }
+pub data Run { files: List<Int?>, setting: Int }
 
 pub type World {
   pub readonly inputs: List<List<Int>>,
   pub readonly files: List<Int?> = List.filled(file_count, some(0)),
   pub readonly settings: List<Int> = List.filled(step_count, 0),
-  last_runs: List<Run>,
+  pub readonly last_runs: List<Run>,
 }
 
-// Each pair asks that a step read a file, and counts if the file comes before the step's outputs.
-pub fn World.new(reads: [(StepNumber, FileNumber)]) -> World {
+// For each step, whether it reads each file. Only the files before its own outputs count.
+pub type Reads = [[Bool; file_count]; step_count]
+
+pub fn World.new(reads: Reads) -> World {
   inputs = List.filled_by(step_count, step => {
-    List.filled_by(2 * step + 2, file => file).filter(file => reads.any(r => r == (step, file)))
+    List.filled_by(2 * step + 2, file => file).filter(file => reads[step][file])
   })
 
   first_run = Run { files: List.filled(file_count, some(0)), setting: 0 }

@@ -1,4 +1,6 @@
+import ./analyst { Event, Reads, World, outputs, step_count }
 import ./samples { analysis, snapshot }
+import ./steps { Setting }
 
 // Lists the outputs that aren't current.
 fn labels(steps: [Step], changed: Str = "", missing: Str = "") -> Text {
@@ -52,4 +54,35 @@ test "a redone step clears doubts only if its results are identical" {
 
   steps[0].outputs[0].fingerprint = "new"
   expect labels(steps, changed: "raw clean") == "summary=stale notes=stale chart=possibly_stale"
+}
+
+fn assess(world: World) -> Assessment {
+  steps = List.filled_by(step_count, step => {
+    run = world.last_runs[step]
+    recorded = run.files.map(value => "{value else -1}")
+    Step {
+      name: "s{step}",
+      inputs: world.inputs[step].map(file => File { name: "f{file}", fingerprint: recorded[file] }),
+      settings: [Setting { name: "n", used: "{run.setting}", wanted: "{world.settings[step]}" }],
+      outputs: outputs(step).map(file => File { name: "f{file}", fingerprint: recorded[file] }),
+    }
+  })
+
+  var now = Map<Text, Text>()
+  for file, contents in world.files {
+    if contents is some(value) { now["f{file}"] = "{value}" }
+  }
+
+  Assessment.of(Pipeline.of(steps), now)
+}
+
+// main.tests does this through the whole program, but can afford far fewer histories.
+test "the labels agree with the model's" (reads: Reads, events: List<Event>) {
+  var world = World.new(reads)
+  for event in events {
+    _ = world.apply(event)
+    assessment = assess(world)
+    for at, output in assessment.outputs() { expect output.label.words == world.label(at + 2) }
+    for step, verdict in assessment.verdicts { expect verdict.is_due() == world.is_due(step) }
+  }
 }

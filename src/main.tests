@@ -3,7 +3,7 @@ import server/scenarios {
   CommandResult, check_all_or_nothing, check_concurrent, main_host, read_file, remove_file,
   run_command, start_command, write_file,
 }
-import ./analyst { Event, FileNumber, StepNumber, World, file_count, maker, outputs, step_count }
+import ./analyst { Event, Reads, StepNumber, World, file_count, maker, outputs, step_count }
 
 // Runs a test in a new project, whose files are there but not yet recorded.
 fn in_project(scene: fn()) {
@@ -402,7 +402,7 @@ fn expect_agreement(world: World) {
 }
 
 test "status and plan agree with the model, whatever the analyst does" (
-  reads: List<(StepNumber, FileNumber)>,
+  reads: Reads,
   events: List<Event>,
 ) with scenarios {
   var world = World.new(reads)
@@ -416,7 +416,7 @@ test "status and plan agree with the model, whatever the analyst does" (
 
 // This doesn't use the model's labels, so it would catch a rule that's wrong in both.
 test "following the plan gives the same files as running everything again" (
-  reads: List<(StepNumber, FileNumber)>,
+  reads: Reads,
   events: List<Event>,
 ) with scenarios {
   var world = World.new(reads)
