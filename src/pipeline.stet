@@ -6,9 +6,49 @@ import ./steps { File, Links, Step }
 pub data Origin { step: Size, output: File }
 
 pub type Pipeline {
-  pub readonly steps: List<Step> = [],
+  pub readonly steps: List<Step>,
   pub readonly links: Links,
-  pub readonly origins: Map<Text, Origin> = Map(),  // by resolved name
+  pub readonly origins: Map<Text, Origin>,  // by resolved name
+}
+  claim have_distinct_names(@steps)
+  claim has_every_output(@origins, @steps, @links)
+  claim has_only_outputs(@origins, @steps, @links)
+
+  // Every step comes after the steps that make its inputs.
+  claim every at, step in @steps {
+    every input in step.inputs {
+      if @origins.get(@links.resolve(input.name)) is some(origin) { origin.step < at }
+    }
+  }
+
+pub spec fn reads_from(reader: Step, maker: Step, links: Links) -> Bool {
+  any input in reader.inputs {
+    any output in maker.outputs { links.resolve(input.name) == links.resolve(output.name) }
+  }
+}
+
+spec fn have_distinct_names(steps: [Step]) -> Bool {
+  every later in 0..steps.size {
+    every earlier in 0..later { steps[earlier].name != steps[later].name }
+  }
+}
+
+spec fn has_every_output(origins: Map<Text, Origin>, steps: [Step], links: Links) -> Bool {
+  every at, step in steps {
+    every output in step.outputs {
+      origins.get(links.resolve(output.name)) is some(origin)
+        and origin.step == at
+        and origin.output == output
+    }
+  }
+}
+
+spec fn has_only_outputs(origins: Map<Text, Origin>, steps: [Step], links: Links) -> Bool {
+  every name, origin in origins {
+    origin.step < steps.size
+      and steps[origin.step].outputs.has(origin.output)
+      and links.resolve(origin.output.name) == name
+  }
 }
 
 // Why some steps don't make a pipeline.
@@ -30,44 +70,108 @@ pub fn Tangle.message(self) -> Text {
 
 // Puts each step after those whose outputs it reads, and otherwise keeps to the given order.
 pub fn Pipeline.of(steps: [Step], links: Links = Links {}) -> Pipeline {
-  makers = makers_of(steps, links)
-  needs = graph.Graph.of(steps, (edit edges, step) => {
-    edges.add_all(step.inputs.filter_map(input => makers.get(links.resolve(input.name))))
-  })
+  // No step is lost or made up.
+  claim if succeeds {
+    result.steps.size == steps.size and every step in steps { result.steps.has(step) }
+  }
 
+  sorted = in_dependency_order(steps, links)
+  Pipeline { steps: sorted, links, origins: origins_of(sorted, links) }
+}
+
+fn in_dependency_order(steps: [Step], links: Links) -> List<Step> {
+  claim if succeeds {
+    result.size == steps.size and every step in steps { result.has(step) }
+  }
+
+  claim if succeeds {
+    every at, step in result {
+      every maker in result {
+        if reads_from(step, maker, links) { result[..at].has(maker) }
+      }
+    }
+  }
+
+  edges = dependencies(steps, links)
+  needs = graph.Graph.from_edges(steps.size, edges) else panic("there are over a billion inputs")
   order = needs.reverse_toposort() catch cycle {
     fail Tangle.cycle(cycle.nodes.map(at => steps[at].name))
   }
 
-  var pipeline = Pipeline { links }
-  for at in order { pipeline.push(steps[at]) }
-  pipeline
-}
-
-// Maps each generated file's resolved name to the position of the one step that makes it.
-fn makers_of(steps: [Step], links: Links) -> Map<Text, Int> {
-  var names = Set<Text>(), makers = Map<Text, Int>()
-  for at, step in steps {
-    if names.has(step.name) { fail Tangle.same_name(step.name) }
-    names.add(step.name)
-    for output in step.outputs {
-      if makers.get(links.resolve(output.name)) is some(first) {
-        fail Tangle.same_output(output.name, steps[first].name, step.name)
-      }
-
-      makers[links.resolve(output.name)] = at
+  prove every at in 0..order.size {
+    every maker in order {
+      if reads_from(steps[order[at]], steps[maker], links) { order[..at].has(maker) }
     }
   }
 
-  makers
+  order.map(at => steps[at])
 }
 
-fn Pipeline.push(edit self, step: Step) {
-  for output in step.outputs {
-    @origins[@links.resolve(output.name)] = Origin { step: @steps.size, output }
+// Pairs each step's position with those of the steps that make its inputs.
+fn dependencies(steps: [Step], links: Links) -> List<(Int, Int)> {
+  claim if succeeds {
+    every reader in 0..steps.size {
+      every maker in 0..steps.size {
+        if reads_from(steps[reader], steps[maker], links) { result.has((reader, maker)) }
+      }
+    }
   }
 
-  @steps.push(step)
+  origins = origins_of(steps, links)
+  var edges = List<(Int, Int)>()
+  for at, step in steps {
+    invariant every reader in 0..at {
+      every input in steps[reader].inputs {
+        if origins.get(links.resolve(input.name)) is some(origin) {
+          edges.has((reader, origin.step))
+        }
+      }
+    }
+
+    for input in step.inputs {
+      if origins.get(links.resolve(input.name)) is some(origin) { edges.push((at, origin.step)) }
+    }
+  }
+
+  edges
+}
+
+// Maps each generated file's resolved name to the one step that makes it.
+fn origins_of(steps: [Step], links: Links) -> Map<Text, Origin> {
+  claim if succeeds {
+    have_distinct_names(steps)
+      and has_every_output(result, steps, links)
+      and has_only_outputs(result, steps, links)
+  }
+
+  var names = Set<Text>(), origins = Map<Text, Origin>()
+  for at, step in steps {
+    invariant every done in steps[..at] { names.has(done.name) }
+    invariant have_distinct_names(steps[..at])
+    invariant has_every_output(origins, steps[..at], links)
+      and has_only_outputs(origins, steps, links)
+
+    if names.has(step.name) { fail Tangle.same_name(step.name) }
+    names.add(step.name)
+    for index, output in step.outputs {
+      invariant has_every_output(origins, steps[..at], links)
+        and has_only_outputs(origins, steps, links)
+      invariant every done in step.outputs[..index] {
+        origins.get(links.resolve(done.name)) is some(origin)
+          and origin.step == at
+          and origin.output == done
+      }
+
+      file = links.resolve(output.name)
+      if origins.get(file) is some(first) {
+        fail Tangle.same_output(output.name, steps[first.step].name, step.name)
+      }
+
+      origins[file] = Origin { step: at, output }
+    }
+  }
+
+  origins
 }
 
 // Returns none for a source, which is a file that no step makes.
