@@ -33,10 +33,58 @@ pub type Assessment {
   pub readonly snapshot: Snapshot,
   pub readonly verdicts: List<Verdict>,
 }
+  claim @verdicts.size == @pipeline.steps.size
+  claim every at, step in @pipeline.steps {
+    is_right(@verdicts[at], @pipeline, @snapshot, @verdicts, step)
+  }
+
+spec fn is_right(
+  verdict: Verdict,
+  pipeline: Pipeline,
+  snapshot: Snapshot,
+  verdicts: [Verdict],
+  step: Step,
+) -> Bool {
+  verdict.is_outdated
+      == ((any setting in step.settings { setting.used != setting.wanted })
+        or any input in step.inputs { differs(pipeline, snapshot, input) })
+    and verdict.is_doubted == (any input in step.inputs {
+      not differs(pipeline, snapshot, input) and may_differ(pipeline, snapshot, verdicts, input)
+    })
+    and verdict.lacks_output == any output in step.outputs { not snapshot.has(output.name) }
+}
+
+spec fn differs(pipeline: Pipeline, snapshot: Snapshot, input: File) -> Bool {
+  if snapshot.get(input.name) is some(now) { return now != input.fingerprint }
+  made = pipeline.origin_of(input.name) else return true
+  snapshot.has(made.output.name) or made.output.fingerprint != input.fingerprint
+}
+
+spec fn may_differ(
+  pipeline: Pipeline,
+  snapshot: Snapshot,
+  verdicts: [Verdict],
+  input: File,
+) -> Bool {
+  made = pipeline.origin_of(input.name) else return false
+  now = snapshot.get(made.output.name) else return true
+  maker = verdicts.get(made.step) else return true
+  maker.is_outdated or maker.is_doubted or (maker.lacks_output and now != made.output.fingerprint)
+}
 
 pub fn Assessment.of(take pipeline: Pipeline, take snapshot: Snapshot) -> Assessment {
+  claim identical(result.pipeline, old pipeline) and identical(result.snapshot, old snapshot)
+
   var verdicts = List<Verdict>()
-  for step in pipeline.steps { verdicts.push(judge(pipeline, snapshot, verdicts, step)) }
+  for at, step in pipeline.steps {
+    invariant verdicts.size == at
+    invariant every done in 0..at {
+      is_right(verdicts[done], pipeline, snapshot, verdicts, pipeline.steps[done])
+    }
+
+    verdicts.push(judge(pipeline, snapshot, verdicts, step))
+  }
+
   Assessment { pipeline, snapshot, verdicts }
 }
 
@@ -49,6 +97,13 @@ pub data Labeled { file: Text, step: Text, label: Label }
 
 // Every output, in the order of the steps.
 pub fn Assessment.outputs(self) -> List<Labeled> {
+  claim result.size == @pipeline.steps.sum(step => step.outputs.size)
+  claim every at, step in @pipeline.steps {
+    every output in step.outputs {
+      result.has(Labeled { file: output.name, step: step.name, label: @label(at, output) })
+    }
+  }
+
   var labeled = List<Labeled>()
   for at, step in @pipeline.steps {
     for output in step.outputs {
@@ -82,6 +137,8 @@ fn label_of(snapshot: Snapshot, verdict: Verdict, output: File) -> Label {
 }
 
 fn state_of(pipeline: Pipeline, snapshot: Snapshot, earlier: [Verdict], input: File) -> InputState {
+  claim (result is :changed | :missing) == differs(pipeline, snapshot, input)
+
   origin = pipeline.origin_of(input.name)
   now = snapshot.get(input.name) else {
     made = origin else return :missing

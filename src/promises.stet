@@ -1,0 +1,89 @@
+// What the labels mean to someone who relies on them. Nothing here runs: each rule is proved for
+// every pipeline and every state of its files, in terms that don't use the code's own helpers.
+import ./assessment { Assessment }
+import ./steps { File, Step }
+
+spec fn is_as_recorded(found: Assessment, file: File) -> Bool {
+  found.snapshot.get(file.name) == file.fingerprint
+}
+
+spec fn has_other_contents(found: Assessment, file: File) -> Bool {
+  found.snapshot.get(file.name) is some(now) and now != file.fingerprint
+}
+
+spec fn uses_what_it_recorded(found: Assessment, step: Step) -> Bool {
+  (every input in step.inputs { is_as_recorded(found, input) })
+    and every setting in step.settings { setting.used == setting.wanted }
+}
+
+spec fn reads(found: Assessment, step: Step, file: File) -> Bool {
+  any input in step.inputs {
+    found.pipeline.links.resolve(input.name) == found.pipeline.links.resolve(file.name)
+  }
+}
+
+spec fn is_output(found: Assessment, at: Int, output: File) -> Bool {
+  0 <= at < found.pipeline.steps.size and found.pipeline.steps[at].outputs.has(output)
+}
+
+pub proof fn hand_edits_are_always_labeled(found: Assessment, at: Size, output: File) {
+  require is_output(found, at, output)
+  claim (found.label(at, output) is :edited) == has_other_contents(found, output)
+}
+
+pub proof fn current_means_unchanged(found: Assessment, at: Size, output: File) {
+  require is_output(found, at, output), found.label(at, output) is :current
+  claim is_as_recorded(found, output) and uses_what_it_recorded(found, found.pipeline.steps[at])
+}
+
+// An output that was made from a hand edit can be current, but not if a redo threatens the edit.
+pub proof fn current_is_not_made_from_stale(
+  found: Assessment,
+  at: Size,
+  output: File,
+  maker: Size,
+  made: File,
+) {
+  require is_output(found, at, output), found.label(at, output) is :current
+  require is_output(found, maker, made), reads(found, found.pipeline.steps[at], made)
+  claim found.label(maker, made) is :current
+    or (found.label(maker, made) is :edited and not found.verdicts[maker].is_due())
+}
+
+pub proof fn a_known_change_is_never_a_mere_doubt(found: Assessment, at: Size, output: File) {
+  require is_output(found, at, output)
+  require not found.snapshot.has(output.name)
+    or (any input in found.pipeline.steps[at].inputs { has_other_contents(found, input) })
+    or (any setting in found.pipeline.steps[at].settings { setting.used != setting.wanted })
+  claim found.label(at, output) is :stale | :edited
+}
+
+// A step that's been redone with identical results meets these conditions, and then so do its
+// readers, and theirs.
+pub proof fn doubts_are_cleared(found: Assessment, at: Size, output: File) {
+  require is_output(found, at, output), is_as_recorded(found, output)
+  require uses_what_it_recorded(found, found.pipeline.steps[at])
+  require every maker, step in found.pipeline.steps {
+    every made in step.outputs {
+      if reads(found, found.pipeline.steps[at], made) { found.label(maker, made) is :current }
+    }
+  }
+
+  claim found.label(at, output) is :current
+}
+
+// Only contents are compared, so this holds however often the files were touched.
+pub proof fn same_contents_need_no_redo(found: Assessment, at: Size) {
+  require at < found.pipeline.steps.size
+  require every step in found.pipeline.steps {
+    uses_what_it_recorded(found, step)
+      and every output in step.outputs { is_as_recorded(found, output) }
+  }
+
+  claim not found.verdicts[at].is_due()
+  claim every output in found.pipeline.steps[at].outputs { found.label(at, output) is :current }
+
+  prove every earlier in 0..at { not found.verdicts[earlier].is_due() } by {
+    same_contents_need_no_redo(found, earlier)
+  }
+}
