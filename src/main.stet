@@ -7,7 +7,10 @@ import system
 import ./arguments { Request }
 import ./commands
 import ./pipeline { Tangle }
-import ./project { Refusal }
+import ./project { Project, Refusal, create_here }
+
+// Only the two functions that save the records may write to the disk.
+claim never uses files except [files.read, create_here, Project.change]
 
 fn run(request: Request) -> u8 {
   match request {

@@ -380,6 +380,9 @@ fn expect_agreement(world: World) {
     expect rows.has("{world.label(file)} f{file} from s{maker(file)}")
   }
 
+  // No command has changed any of her files.
+  for file, value in world.files { expect read_file("f{file}") == value.map(n => "{n}") }
+
   var listed = List<Int>(), flagged = List<Text>()
   for line in stale("plan").lines() {
     if line.strip_prefix("!  ") is some(warning) { flagged.push(warning.cut(' ').0) }

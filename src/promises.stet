@@ -1,6 +1,8 @@
-// What the labels mean to someone who relies on them. Nothing here runs: each rule is proved for
-// every pipeline and every state of its files, in terms that don't use the code's own helpers.
+// What the labels and the redo list mean to someone who relies on them. Nothing here runs: each
+// rule is proved for every pipeline and every state of its files.
 import ./assessment { Assessment }
+import ./pipeline { reads_from }
+import ./plan { advise }
 import ./steps { File, Step }
 
 spec fn is_as_recorded(found: Assessment, file: File) -> Bool {
@@ -85,5 +87,28 @@ pub proof fn same_contents_need_no_redo(found: Assessment, at: Size) {
 
   prove every earlier in 0..at { not found.verdicts[earlier].is_due() } by {
     same_contents_need_no_redo(found, earlier)
+  }
+}
+
+pub proof fn no_stale_output_is_left_off_the_list(found: Assessment, at: Size, output: File) {
+  require is_output(found, at, output), found.label(at, output) is :stale | :possibly_stale
+  claim advise(found).has(:redo(at))
+}
+
+pub proof fn no_step_is_listed_for_nothing(found: Assessment, at: Size) {
+  require advise(found).has(:redo(at))
+  claim every output in found.pipeline.steps[at].outputs { found.label(at, output) is not :current }
+    or any output in found.pipeline.steps[at].outputs { not found.snapshot.has(output.name) }
+}
+
+// The list also keeps the pipeline's order, which covers a dependency through unlisted steps.
+pub proof fn steps_are_listed_once_and_in_order(found: Assessment, earlier: Size, later: Size) {
+  spec advice = advise(found)
+  spec steps = found.pipeline.steps
+  claim if earlier < later < advice.size
+      and advice[earlier] is :redo(first)
+      and advice[later] is :redo(second) {
+    steps[first].name != steps[second].name
+      and not reads_from(steps[first], steps[second], found.pipeline.links)
   }
 }
