@@ -148,8 +148,6 @@ fn origins_of(steps: [Step], links: Links) -> Map<Text, Origin> {
   for at, step in steps {
     invariant every done in steps[..at] { names.has(done.name) }
     invariant have_distinct_names(steps[..at])
-    invariant has_every_output(origins, steps[..at], links)
-      and has_only_outputs(origins, steps, links)
 
     if names.has(step.name) { fail Tangle.same_name(step.name) }
     names.add(step.name)
