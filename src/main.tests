@@ -79,6 +79,16 @@ test "a step is recorded again by its name alone, and is compared with last time
   })
 }
 
+test "a record warns of a result that changed for no recorded reason" with scenarios {
+  in_analysis(() => {
+    write_file("chart", "retouched")
+    expect stale("record plotting").contains("\n!  An output changed, but no input or setting did.")
+    write_file("chart", "wider")
+    expect not stale("record plotting -s width=9").contains("!")
+    expect not stale("record plotting").contains("!")
+  })
+}
+
 test "a record that makes no sense is refused, and changes nothing" with scenarios {
   in_project(() => {
     _ = stale("record a -i raw -o clean")

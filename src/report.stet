@@ -13,7 +13,22 @@ pub fn recorded(before: Step?, step: Step) -> Text {
   rows = file_rows("in", before?.inputs, step.inputs)
     + step.settings.map(setting => setting_row(setting))
     + file_rows("out", before?.outputs, step.outputs)
-  line("Recorded {step.name}.") + unicode.format_table(rows, [])
+  var printed = line("Recorded {step.name}.") + unicode.format_table(rows, [])
+  if before is some(last) and has_unexplained_change(last, step) {
+    printed += line("!  An output changed, but no input or setting did. Either this step has an")
+    printed += line(
+      "   input that isn't listed, or a hand edit has just been recorded as its result."
+    )
+  }
+
+  printed
+}
+
+fn has_unexplained_change(last: Step, step: Step) -> Bool {
+  made = Map.of(last.outputs, file => (file.name, file.fingerprint))
+  last.inputs == step.inputs
+    and last.settings.map(setting => setting.used) == step.settings.map(setting => setting.used)
+    and step.outputs.any(file => made.get(file.name) is some(was) and was != file.fingerprint)
 }
 
 // Says what a step's new results mean for the steps that read them.
