@@ -16,3 +16,23 @@
 4. An output that I edited by hand is always flagged before its step is recommended.
 5. When a redone step gives identical results, the doubts that it cast downstream are cleared.
 6. My files are never changed, and my records are never lost or half written.
+
+## Other rules that a user would notice
+- A step needs at least one output, and its files have to exist when it's recorded. Folders can't
+  be tracked, so list their files. A new file that matches an earlier pattern isn't noticed.
+- A record is refused if two steps would make the same file, or a step would depend on itself. That
+  includes a script that rewrites its input in place.
+- In a later record, `--in` and `--out` each replace their whole list, while `--setting` changes
+  only the setting that it names. To drop a setting, forget the step and record it again.
+- A value from `stale set` stays wanted until a record gives that value, or it's set again. It
+  applies only to the steps that were recorded with that setting by then.
+- A missing source makes its readers stale. A missing output makes its readers possibly stale, if
+  they read what its step last made, and leaves that step's other outputs as they were.
+- What was made from a hand-edited file is current, unless that file's step is on the redo list.
+- A record warns if an output changed and no input or setting did, but it still takes the new result.
+- A file that's there but can't be read, or that changes while it's read, stops the command.
+- Files and folders are printed as paths from the project's top. Those outside it are absolute.
+- Symbolic links are followed afresh by each command. Hard links count as separate files.
+- A printed chain names its first step and its last five, and counts the rest. Where a step has
+  several causes, chains follow the first, and the step's own entry lists them all.
+- A project inside another's folder is a separate project.
