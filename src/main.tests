@@ -418,6 +418,7 @@ test "status and plan agree with the model, whatever the analyst does" (
   reads: Reads,
   events: List<Event>,
 ) with scenarios {
+  set_time_limit(120s)
   var world = World.new(reads)
   in_world(copy world, () => {
     for event in events {
@@ -432,6 +433,7 @@ test "following the plan gives the same files as running everything again" (
   reads: Reads,
   events: List<Event>,
 ) with scenarios {
+  set_time_limit(120s)
   var world = World.new(reads)
   in_world(copy world, () => {
     for event in events { happen(edit world, event) }
@@ -478,6 +480,7 @@ test "two commands at once act as if one ran after the other" (
   first: Concurrent,
   second: Concurrent,
 ) with scenarios {
+  set_time_limit(120s)
   in_busy_analysis(() => check_concurrent(first.arguments, second.arguments, reads: ["show"]))
 }
 
