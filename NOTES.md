@@ -22,6 +22,7 @@
   be tracked, so list their files. A new file that matches an earlier pattern isn't noticed.
 - A record is refused if two steps would make the same file, or a step would depend on itself. That
   includes a script that rewrites its input in place.
+- .stale.json can't be an input or an output, by that name or through symbolic links.
 - In a later record, `--in` and `--out` each replace their whole list, while `--setting` changes
   only the setting that it names. To drop a setting, forget the step and record it again.
 - A value from `stale set` stays wanted until a record gives that value, or it's set again. It

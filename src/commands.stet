@@ -141,13 +141,18 @@ fn chosen_names(project: Project, typed: List<Text>?, last: [File]) -> List<Text
 }
 
 fn fingerprinted(project: Project, names: [Text]) -> List<File> {
-  if names.has(records_name) {
-    fail Refusal { message: "{records_name} changes with every record, so it can't be tracked" }
-  }
-
+  refuse_records(project, names)
   snapshot = project.snapshot(names)
   names.map(name => {
     fingerprint = snapshot.get(name) else fail Refusal { message: "{name} doesn't exist" }
     File { name, fingerprint }
   })
+}
+
+// A name may be a link to the records, and the records' own name may be a link too.
+fn refuse_records(project: Project, names: [Text]) {
+  links = project.links(names + [records_name])
+  name = names.first_where(each => links.resolve(each) == links.resolve(records_name)) else return
+  subject = if name == records_name { name } else { "{name} is {records_name}, which" }
+  fail Refusal { message: "{subject} changes with every record, so it can't be tracked" }
 }

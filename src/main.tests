@@ -1,4 +1,5 @@
 // These tests run the real main on a simulated machine, in the folder /here.
+import file_details
 import server/scenarios {
   CommandResult, check_all_or_nothing, check_concurrent, main_host, read_file, remove_file,
   run_command, start_command, write_file,
@@ -41,6 +42,12 @@ fn expect_refusal(arguments: Str, message: Str) {
   before = read_file(".stale.json")
   expect run_command(arguments) == CommandResult { exit_code: 2, stderr: "stale: {message}\n" }
   expect read_file(".stale.json") == before
+}
+
+fn make_link(target: Path, at: Path) {
+  main_host().edit_disk((edit disk) => {
+    with Fs, Disk, FileInfo, FileControl = edit disk { file_details.make_symlink(target, at) }
+  })
 }
 
 test "a project is started once, before anything is recorded" with scenarios {
@@ -113,6 +120,45 @@ test "a record that makes no sense is refused, and changes nothing" with scenari
       "steps can't depend on each other: a needs b needs a",
     )
     expect run_command("record ' ' -o chart").exit_code == 2
+  })
+}
+
+fn expect_untrackable(name: Str) {
+  message = "{name} is .stale.json, which changes with every record, so it can't be tracked"
+  expect_refusal("record g --out {name}", message)
+  expect_refusal("record g --in raw {name} --out chart", message)
+}
+
+test "the records can't be tracked through a link" with scenarios {
+  in_project(() => {
+    make_link(".stale.json", "lk")
+    make_link("lk", "second")
+    make_link("/here", "folder")
+    make_link("/here/.stale.json", "/tmp/outside")
+    for name in ["lk", "second", "folder/.stale.json", "/tmp/outside"] { expect_untrackable(name) }
+  })
+}
+
+test "records that are kept behind a link can't be tracked by their real name" with scenarios {
+  in_project(() => {
+    write_file("kept.json", read_file(".stale.json") else panic("the project was started"))
+    remove_file(".stale.json")
+    make_link("kept.json", ".stale.json")
+    expect_untrackable("kept.json")
+  })
+}
+
+test "a tracked name that now leads to the records is refused until it's dropped" with scenarios {
+  in_analysis(() => {
+    remove_file("style")
+    make_link(".stale.json", "style")
+    expect_refusal(
+      "record plotting",
+      "style is .stale.json, which changes with every record, so it can't be tracked",
+    )
+    _ = stale("record cleaning")
+    _ = stale("record plotting --in summary")
+    expect stale("plan") == "Nothing to redo."
   })
 }
 

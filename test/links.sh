@@ -68,11 +68,12 @@ expect_label chart current
 echo 2 > "$odd"
 expect_label chart stale
 
-# A named pipe and a loop of links are refused, and don't hang the program.
+# A named pipe, a loop of links and a link to the records are refused, and don't hang the program.
+ln -s .stale.json records
 mkfifo pipe
 ln -s loop loop
 ln -s nowhere/../dangling dangling
-for input in pipe loop dangling; do
+for input in pipe loop dangling records; do
   code=0
   "$PROGRAM" record plotting --in "$input" || code=$?
   [ "$code" = 2 ]
