@@ -81,12 +81,24 @@ pub fn Project.links(self, names: [Text]) -> Links {
 
 // Follows the links in a path, even to a file that's missing, as a deleted output is.
 fn resolved(absolute: Str) -> Text {
+  var links_left = max_links
+  followed(absolute, edit links_left)
+}
+
+// Linux follows this many. It can't see a loop that goes through a missing folder, so we count too.
+const max_links = 40
+
+fn followed(absolute: Str, edit links_left: Int) -> Text {
   io.real_path(path(absolute)) catch io.Error { reason: :missing | :not_folder, .. } {
-    folder = resolved(parent(absolute))
-    at = join(folder, absolute.cut_last('/').1 else panic("the path is absolute"))
-    if not is_link(at) { return at }
+    folder = followed(parent(absolute), edit links_left)
+    name = absolute.cut_last('/').1 else panic("the path is absolute")
+    if name == "" or name == "." { return folder }
+    if name == ".." { return parent(folder) }
+    at = join(folder, name)
+    if links_left == 0 or not is_link(at) { return at }
+    links_left -= 1
     target = system.decode_file_name(file_details.link_target(path(at)))
-    resolved(if target.starts_with("/") { target } else { join(folder, target) })
+    followed(if target.starts_with("/") { target } else { join(folder, target) }, edit links_left)
   }
 }
 

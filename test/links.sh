@@ -55,6 +55,20 @@ expect_label table stale
 "$PROGRAM" record cleaning
 "$PROGRAM" record tabling
 
+# However a link is spelled, it still leads to its step once the output's whole folder is deleted.
+for target in built/./page built/parts/../page built//page ./built/page; do
+  mkdir -p built/parts
+  touch built/page book
+  ln -sf "$target" page
+  "$PROGRAM" record binding --in page --out book
+  "$PROGRAM" record paging --out built/page
+  rm -r built
+  expect_label book 'possibly stale'
+  [ "$("$PROGRAM" plan book | awk '$1 == "then" { printf "%s ", $4 }')" = "paging binding " ]
+done
+"$PROGRAM" forget binding
+"$PROGRAM" forget paging
+
 # The project can be moved.
 cd ..
 mv project renamed
@@ -73,7 +87,8 @@ ln -s .stale.json records
 mkfifo pipe
 ln -s loop loop
 ln -s nowhere/../dangling dangling
-for input in pipe loop dangling records; do
+ln -s nowhere/../twice/../twice twice
+for input in pipe loop dangling twice records; do
   code=0
   "$PROGRAM" record plotting --in "$input" || code=$?
   [ "$code" = 2 ]
