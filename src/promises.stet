@@ -18,10 +18,34 @@ spec fn uses_what_it_recorded(found: Assessment, step: Step) -> Bool {
     and every setting in step.settings { setting.used == setting.wanted }
 }
 
+spec fn is_same_file(found: Assessment, first: File, second: File) -> Bool {
+  found.pipeline.links.resolve(first.name) == found.pipeline.links.resolve(second.name)
+}
+
 spec fn reads(found: Assessment, step: Step, file: File) -> Bool {
-  any input in step.inputs {
-    found.pipeline.links.resolve(input.name) == found.pipeline.links.resolve(file.name)
+  any input in step.inputs { is_same_file(found, input, file) }
+}
+
+// The input is a deleted output, and its step last made just what was read. That's never so of a
+// source, or of a broken link to an output that's still there.
+spec fn may_come_back(found: Assessment, input: File) -> Bool {
+  any maker in found.pipeline.steps {
+    any made in maker.outputs {
+      is_same_file(found, input, made)
+        and not found.snapshot.has(made.name)
+        and made.fingerprint == input.fingerprint
+    }
   }
+}
+
+spec fn is_known_to_differ(found: Assessment, input: File) -> Bool {
+  has_other_contents(found, input)
+    or (not found.snapshot.has(input.name) and not may_come_back(found, input))
+}
+
+spec fn has_known_change(found: Assessment, step: Step) -> Bool {
+  (any input in step.inputs { is_known_to_differ(found, input) })
+    or any setting in step.settings { setting.used != setting.wanted }
 }
 
 spec fn is_output(found: Assessment, at: Int, output: File) -> Bool {
@@ -54,10 +78,40 @@ pub proof fn current_is_not_made_from_stale(
 
 pub proof fn a_known_change_is_never_a_mere_doubt(found: Assessment, at: Size, output: File) {
   require is_output(found, at, output)
-  require not found.snapshot.has(output.name)
-    or (any input in found.pipeline.steps[at].inputs { has_other_contents(found, input) })
-    or (any setting in found.pipeline.steps[at].settings { setting.used != setting.wanted })
+  require not found.snapshot.has(output.name) or has_known_change(found, found.pipeline.steps[at])
   claim found.label(at, output) is :stale | :edited
+}
+
+pub proof fn a_missing_source_is_never_a_mere_doubt(
+  found: Assessment,
+  at: Size,
+  output: File,
+  source: File,
+) {
+  require is_output(found, at, output), found.pipeline.steps[at].inputs.has(source)
+  require not found.snapshot.has(source.name)
+  require every step in found.pipeline.steps {
+    every made in step.outputs { not is_same_file(found, source, made) }
+  }
+
+  claim found.label(at, output) is :stale | :edited
+}
+
+pub proof fn stale_means_a_known_change(found: Assessment, at: Size, output: File) {
+  require is_output(found, at, output), found.label(at, output) is :stale
+  claim not found.snapshot.has(output.name) or has_known_change(found, found.pipeline.steps[at])
+}
+
+// So there's always an earlier redo that will settle the doubt.
+pub proof fn a_doubt_comes_from_a_listed_step(found: Assessment, at: Size, output: File) {
+  require is_output(found, at, output), found.label(at, output) is :possibly_stale
+  claim if advise(found) returns advice {
+    any input in found.pipeline.steps[at].inputs {
+      found.pipeline.origin_of(input.name) is some(made)
+        and found.label(made.step, made.output) is not :current
+        and advice.has(:redo(made.step))
+    }
+  }
 }
 
 // A step that's been redone with identical results meets these conditions, and then so do its
