@@ -88,12 +88,7 @@ fn arrange(project: Project, steps: [Step]) -> Pipeline {
 fn assess(files: [cli.File]) -> Assessment {
   project = Project.find()
   whole = arrange(project, project.load())
-  pipeline = if files.is_empty() {
-    whole
-  } else {
-    Pipeline.of(whole.needed_for(makers(project, whole, files)), whole.links)
-  }
-
+  pipeline = if files.is_empty() { whole } else { whole.narrowed_to(makers(project, whole, files)) }
   snapshot = project.snapshot(file_names(pipeline.steps))
   Assessment.of(pipeline, snapshot)
 }

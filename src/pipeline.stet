@@ -75,6 +75,12 @@ pub fn Pipeline.of(steps: [Step], links: Links = Links {}) -> Pipeline {
     result.steps.size == steps.size and every step in steps { result.steps.has(step) }
   }
 
+  claim if succeeds {
+    every step in result.steps { steps.has(step) }
+  }
+
+  claim if succeeds { identical(result.links, links) }
+
   sorted = in_dependency_order(steps, links)
   Pipeline { steps: sorted, links, origins: origins_of(sorted, links) }
 }
@@ -82,6 +88,10 @@ pub fn Pipeline.of(steps: [Step], links: Links = Links {}) -> Pipeline {
 fn in_dependency_order(steps: [Step], links: Links) -> List<Step> {
   claim if succeeds {
     result.size == steps.size and every step in steps { result.has(step) }
+  }
+
+  claim if succeeds {
+    every step in result { steps.has(step) }
   }
 
   claim if succeeds {
@@ -175,14 +185,60 @@ fn origins_of(steps: [Step], links: Links) -> Map<Text, Origin> {
 // Returns none for a source, which is a file that no step makes.
 pub fn Pipeline.origin_of(self, file: Str) -> read Origin? { @origins.get(@links.resolve(file)) }
 
-// Returns the steps at these positions, and those that they depend on.
-pub fn Pipeline.needed_for(self, goals: [Int]) -> List<Step> {
+// `part` has some of the whole's steps, unchanged, and with them every step that they depend on.
+pub spec fn is_part_of(part: Pipeline, whole: Pipeline) -> Bool {
+  identical(part.links, whole.links) and every step in part.steps {
+    whole.steps.has(step) and every maker in whole.steps {
+      if reads_from(step, maker, whole.links) { part.steps.has(maker) }
+    }
+  }
+}
+
+// Keeps the steps at these positions, and those that they depend on.
+pub fn Pipeline.narrowed_to(self, goals: [Int]) -> Pipeline {
+  claim if succeeds { is_part_of(result, self) }
+  claim if succeeds {
+    every goal in goals { result.steps.has(@steps[goal]) }
+  }
+
+  Pipeline.of(@needed_for(goals), @links)
+}
+
+fn Pipeline.needed_for(self, goals: [Int]) -> List<Step> {
+  claim every goal in goals { 0 <= goal < @steps.size and result.has(@steps[goal]) }
+  claim every step in result {
+    @steps.has(step) and every input in step.inputs {
+      if @origin_of(input.name) is some(origin) { result.has(@steps[origin.step]) }
+    }
+  }
+
   var is_needed = List.filled(@steps.size, false), needed = List<Step>()
   for goal in goals { is_needed[goal] = true }
   for at, step in reverse @steps {
+    invariant is_needed.size == @steps.size
+    invariant every goal in goals { 0 <= goal < @steps.size and is_needed[goal] }
+    invariant every done in at..@steps.size {
+      if is_needed[done] { needed.has(@steps[done]) }
+    }
+
+    invariant every kept in needed {
+      @steps.has(kept) and every input in kept.inputs {
+        if @origin_of(input.name) is some(origin) { is_needed[origin.step] }
+      }
+    }
+
     if not is_needed[at] { continue }
     needed.push(step)
-    for input in step.inputs {
+    spec before = is_needed
+    for index, input in step.inputs {
+      invariant is_needed.size == before.size and every other in 0..before.size {
+        if before[other] or other >= at { is_needed[other] == before[other] }
+      }
+
+      invariant every done in step.inputs[..index] {
+        if @origin_of(done.name) is some(origin) { is_needed[origin.step] }
+      }
+
       if @origin_of(input.name) is some(origin) { is_needed[origin.step] = true }
     }
   }

@@ -43,3 +43,18 @@ test "two names of one file are the same file" {
     "b",
   )
 }
+
+test "narrowing keeps the goals and all that they depend on, in order" {
+  pipeline = Pipeline.of(
+    [
+      step("a", "raw", "x"),
+      step("aside", "x", "w"),
+      step("b", "latest", "y"),
+      step("c", "y raw", "z"),
+      step("after", "z", "end"),
+    ],
+    Links { targets: Map.of_pairs([("latest", "x")]) },
+  )
+  expect pipeline.narrowed_to([3]).steps.map(each => each.name) == ["a", "b", "c"]
+  expect pipeline.narrowed_to([2, 1]).steps.map(each => each.name) == ["a", "aside", "b"]
+}

@@ -1,7 +1,7 @@
 // What the labels and the redo list mean to someone who relies on them. Nothing here runs: each
 // rule is proved for every pipeline and every state of its files.
 import ./assessment { Assessment }
-import ./pipeline { reads_from }
+import ./pipeline { Pipeline, is_part_of, reads_from }
 import ./plan { advise }
 import ./steps { File, Step }
 
@@ -164,5 +164,63 @@ pub proof fn steps_are_listed_once_and_in_order(found: Assessment, earlier: Size
       and advice[later] is :redo(second) {
     steps[first].name != steps[second].name
       and not reads_from(steps[first], steps[second], found.pipeline.links)
+  }
+}
+
+// `status FILE` and `plan FILE` assess a part of the pipeline, and read only that part's files.
+spec fn is_narrowed(part: Assessment, whole: Assessment) -> Bool {
+  is_part_of(part.pipeline, whole.pipeline) and every step in part.pipeline.steps {
+    (every input in step.inputs {
+      part.snapshot.get(input.name) == whole.snapshot.get(input.name)
+    })
+      and every output in step.outputs {
+        part.snapshot.get(output.name) == whole.snapshot.get(output.name)
+      }
+  }
+}
+
+// A step is at `at` in the part, and at `place` in the whole. Its verdict decides whether it's on
+// the redo list.
+pub proof fn narrowing_changes_no_label(
+  part: Assessment,
+  whole: Assessment,
+  at: Size,
+  place: Size,
+) {
+  require is_narrowed(part, whole)
+  require at < part.pipeline.steps.size, place < whole.pipeline.steps.size
+  require part.pipeline.steps[at] == whole.pipeline.steps[place]
+  decreases at
+  claim part.verdicts[at] == whole.verdicts[place]
+  claim every output in part.pipeline.steps[at].outputs {
+    part.label(at, output) == whole.label(place, output)
+  }
+
+  prove every input in part.pipeline.steps[at].inputs {
+    if whole.pipeline.origin_of(input.name) is some(made) {
+      part.pipeline.origin_of(input.name) is some(kept)
+        and kept.output == made.output
+        and part.verdicts[kept.step] == whole.verdicts[made.step]
+        and part.snapshot.get(made.output.name) == whole.snapshot.get(made.output.name)
+    } else {
+      part.pipeline.origin_of(input.name) is none
+    }
+  } by {
+    narrowing_keeps_origins(part.pipeline, whole.pipeline, at, input)
+    if whole.pipeline.origin_of(input.name) is some(made)
+        and part.pipeline.origin_of(input.name) is some(kept) {
+      narrowing_changes_no_label(part, whole, kept.step, made.step)
+    }
+  }
+}
+
+proof fn narrowing_keeps_origins(part: Pipeline, whole: Pipeline, at: Size, input: File) {
+  require is_part_of(part, whole), at < part.steps.size, part.steps[at].inputs.has(input)
+  claim if whole.origin_of(input.name) is some(made) {
+    part.origin_of(input.name) is some(kept)
+      and kept.output == made.output
+      and part.steps[kept.step] == whole.steps[made.step]
+  } else {
+    part.origin_of(input.name) is none
   }
 }

@@ -24,6 +24,11 @@ pub data Step {
 
 // The names of all the inputs and outputs of these steps, each once.
 pub fn file_names(steps: [Step]) -> List<Text> {
+  claim every step in steps {
+    (every input in step.inputs { result.has(input.name) })
+      and every output in step.outputs { result.has(output.name) }
+  }
+
   Set.of(steps.flat_map(step => (step.inputs + step.outputs).map(file => file.name))).keys()
 }
 
