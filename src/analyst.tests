@@ -1,8 +1,8 @@
 // A model of an analyst's project, written from SPEC.md and NOTES.md. It shares no code with the
 // program, and main.tests and assessment.tests compare the two.
 //
-// Files are numbered. 0 and 1 are sources, and step s writes 2s + 2 and 2s + 3. Each holds a small
-// number, so that a redone step often gives identical results.
+// Files are numbered. At first 0 and 1 are sources, and step s writes 2s + 2 and 2s + 3. Each holds
+// a small number, so that a redone step often gives identical results.
 
 pub const step_count = 4
 pub const file_count = 10
@@ -11,89 +11,151 @@ pub type StepNumber = Int where 0 <= it < step_count
 pub type FileNumber = Int where 0 <= it < file_count
 pub type Value = Int where 0 <= it <= 2
 
+// Step 3 is called s3, and file 3 is called f3.
+pub fn number(name: Str) -> Int { name[1..].to_int() else panic("{name} isn't in the model") }
+
 pub type Event =
   | write(FileNumber, Value)  // an edit, or a touch if the value is the same
   | delete(FileNumber)
   | set(StepNumber, Value)
-  | run(StepNumber)
+  | run(StepNumber)  // as the plan would have it, which also brings back a forgotten step
+  | vary(StepNumber, Variation)
+  | forget(StepNumber)
 
-// All the files and the step's setting, just after a step ran.
-pub data Run { files: List<Int?>, setting: Int }
+// Another way to run a step. A file is added to the list, or dropped if it's there already.
+pub type Variation = toggle_input(FileNumber) | toggle_output(FileNumber)
+
+// How a step is run.
+pub data Script { inputs: List<Int>, outputs: List<Int>, setting: Int }
+
+// `files` is what all the files held just after the step's last recorded run.
+pub data Run { script: Script, files: List<Int?>, is_forgotten: Bool = false }
 
 pub type World {
-  pub readonly inputs: List<List<Int>>,
   pub readonly files: List<Int?> = List.filled(file_count, some(0)),
   pub readonly settings: List<Int> = List.filled(step_count, 0),
   pub readonly last_runs: List<Run>,
 }
 
-// For each step, whether it reads each file. Only the files before its own outputs count.
+// For each step, whether it reads each file at first. Only the files before its own outputs count.
 pub type Reads = [[Bool; file_count]; step_count]
 
 pub fn World.new(reads: Reads) -> World {
-  inputs = List.filled_by(step_count, step => {
-    List.filled_by(2 * step + 2, file => file).filter(file => reads[step][file])
+  last_runs = List.filled_by(step_count, step => {
+    inputs = List.filled_by(2 * step + 2, file => file).filter(file => reads[step][file])
+    script = Script { inputs, outputs: [2 * step + 2, 2 * step + 3], setting: 0 }
+    Run { script, files: List.filled(file_count, some(0)) }
   })
 
-  first_run = Run { files: List.filled(file_count, some(0)), setting: 0 }
-  World { inputs, last_runs: List.filled(step_count, first_run) }
+  World { last_runs }
 }
 
-pub fn outputs(step: Int) -> List<Int> { [2 * step + 2, 2 * step + 3] }
+// The steps that haven't been forgotten.
+pub fn World.steps(self) -> List<Int> {
+  List.filled_by(step_count, step => step).filter(step => not @last_runs[step].is_forgotten)
+}
 
-pub fn maker(file: Int) -> Int { file / 2 - 1 }
+pub fn World.inputs(self, step: Int) -> List<Int> { @last_runs[step].script.inputs }
 
-// Returns false, and does nothing, if a step can't run for lack of an input.
+pub fn World.outputs(self, step: Int) -> List<Int> { @last_runs[step].script.outputs }
+
+// Returns none for a source.
+pub fn World.maker(self, file: Int) -> Int? {
+  @steps().first_where(step => @outputs(step).has(file))
+}
+
+pub fn World.script(self, step: Int, variation: Variation? = none) -> Script {
+  planned = Script { ..@last_runs[step].script, setting: @settings[step] }
+  match variation else return planned {
+    :toggle_input(file) => Script { ..planned, inputs: toggled(planned.inputs, file) }
+    :toggle_output(file) => Script { ..planned, outputs: toggled(planned.outputs, file) }
+  }
+}
+
+fn toggled(files: [Int], file: Int) -> List<Int> {
+  if files.has(file) { files.filter(each => each != file) } else { files + [file] }
+}
+
+// Returns false if the command that goes with the event has to be refused.
 pub fn World.apply(edit self, event: Event) -> Bool {
   match event {
     :write(file, value) => @files[file] = value
     :delete(file) => @files[file] = none
-    :set(step, value) => @settings[step] = value
-    :run(step) => {
-      var total = @settings[step]
-      for file in @inputs[step] { total += @files[file] else return false }
-      @files[2 * step + 2] = total % 2
-      @files[2 * step + 3] = total % 3
-      @last_runs[step] = Run { files: @files, setting: @settings[step] }
+    :set(step, value) => {
+      if not @steps().has(step) { return false }
+      @settings[step] = value
+    }
+    :run(step) => return @run(step, @script(step))
+    :vary(step, variation) => return @run(step, @script(step, variation))
+    :forget(step) => {
+      if not @steps().has(step) { return false }
+      @last_runs[step].is_forgotten = true
     }
   }
 
   true
 }
 
-fn World.as_made(self, file: Int) -> Int? { @last_runs[maker(file)].files[file] }
+// A script that has its inputs writes its outputs, even if its record is then refused.
+fn World.run(edit self, step: Int, script: Script) -> Bool {
+  var total = script.setting
+  for file in script.inputs { total += @files[file] else return false }
+  for file in script.outputs { @files[file] = total % (2 + file % 2) }
+
+  var after = copy self
+  after.last_runs[step] = Run { script, files: @files }
+  clashes = @steps().any(other => {
+    other != step and @outputs(other).any(file => script.outputs.has(file))
+  })
+
+  if script.outputs.is_empty() or clashes or after.depends(step, step) { return false }
+  self = after
+  true
+}
 
 fn World.is_outdated(self, step: Int) -> Bool {
   last = @last_runs[step]
-  last.setting != @settings[step] or @inputs[step].any(file => {
-    will_come_back = file >= 2 and @files[file] is none
+  last.script.setting != @settings[step] or @inputs(step).any(file => {
+    will_come_back = @maker(file) is not none and @files[file] is none
     last.files[file] != if will_come_back { @as_made(file) } else { @files[file] }
   })
 }
 
+fn World.as_made(self, file: Int) -> Int? { @last_runs[try @maker(file)].files[file] }
+
 fn World.is_doubted(self, step: Int) -> Bool {
-  @inputs[step].any(file => file >= 2 and @label(file) != "current" and @is_due(maker(file)))
+  @inputs(step).any(file => {
+    @maker(file) is some(maker) and @label(file) != "current" and @is_due(maker)
+  })
 }
 
 pub fn World.is_due(self, step: Int) -> Bool {
-  @is_outdated(step) or @is_doubted(step) or outputs(step).any(file => @files[file] is none)
+  @is_outdated(step) or @is_doubted(step) or @outputs(step).any(file => @files[file] is none)
 }
 
 pub fn World.label(self, file: Int) -> Text {
+  maker = @maker(file) else return "a source"
   if @files[file] is none { return "stale" }
   if @files[file] != @as_made(file) { return "edited by hand" }
-  if @is_outdated(maker(file)) { return "stale" }
-  if @is_doubted(maker(file)) { "possibly stale" } else { "current" }
+  if @is_outdated(maker) { return "stale" }
+  if @is_doubted(maker) { "possibly stale" } else { "current" }
 }
 
 // Whether a step reads another's outputs, directly or through other steps.
-pub fn World.depends(self, step: Int, on: Int) -> Bool {
-  @inputs[step].any(file => file >= 2 and (maker(file) == on or @depends(maker(file), on)))
+pub fn World.depends(self, step: Int, on: Int, hops: Int = step_count) -> Bool {
+  hops > 0 and @steps().any(maker => {
+    @inputs(step).any(file => @outputs(maker).has(file))
+      and (maker == on or @depends(maker, on, hops - 1))
+  })
 }
 
-// What the files would hold if every step were run again, with no regard to any record.
+// What the files would hold if every step were run again, with no regard to any record. After as
+// many rounds as there are steps, their order doesn't matter.
 pub fn World.rebuilt(self) -> List<Int?> {
   var fresh = copy self
-  for step in 0..step_count { _ = fresh.apply(:run(step)) }
+  for _ in 0..step_count {
+    for step in @steps() { _ = fresh.run(step, @script(step)) }
+  }
+
   fresh.files
 }

@@ -1,4 +1,4 @@
-import ./analyst { Event, Reads, World, outputs, step_count }
+import ./analyst { Event, Reads, World, number }
 import ./samples { analysis, snapshot }
 import ./steps { Setting }
 
@@ -57,14 +57,19 @@ test "a redone step clears doubts only if its results are identical" {
 }
 
 fn assess(world: World) -> Assessment {
-  steps = List.filled_by(step_count, step => {
+  steps = world.steps().map(step => {
     run = world.last_runs[step]
     recorded = run.files.map(value => "{value else -1}")
     Step {
       name: "s{step}",
-      inputs: world.inputs[step].map(file => File { name: "f{file}", fingerprint: recorded[file] }),
-      settings: [Setting { name: "n", used: "{run.setting}", wanted: "{world.settings[step]}" }],
-      outputs: outputs(step).map(file => File { name: "f{file}", fingerprint: recorded[file] }),
+      inputs: run.script.inputs.map(file => File { name: "f{file}", fingerprint: recorded[file] }),
+      settings: [
+        Setting { name: "n", used: "{run.script.setting}", wanted: "{world.settings[step]}" },
+      ],
+      outputs: run.script.outputs.map(file => File {
+        name: "f{file}",
+        fingerprint: recorded[file],
+      }),
     }
   })
 
@@ -82,7 +87,12 @@ test "the labels agree with the model's" (reads: Reads, events: List<Event>) {
   for event in events {
     _ = world.apply(event)
     assessment = assess(world)
-    for at, output in assessment.outputs() { expect output.label.words == world.label(at + 2) }
-    for step, verdict in assessment.verdicts { expect verdict.is_due() == world.is_due(step) }
+    for output in assessment.outputs() {
+      expect output.label.words == world.label(number(output.file))
+    }
+
+    for at, step in assessment.pipeline.steps {
+      expect assessment.verdicts[at].is_due() == world.is_due(number(step.name))
+    }
   }
 }

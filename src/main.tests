@@ -4,7 +4,7 @@ import server/scenarios {
   CommandResult, check_all_or_nothing, check_concurrent, main_host, read_file, remove_file,
   run_command, start_command, write_file,
 }
-import ./analyst { Event, Reads, StepNumber, World, file_count, maker, outputs, step_count }
+import ./analyst { Event, Reads, Script, StepNumber, Variation, World, file_count, step_count }
 
 // Runs a test in a new project, whose files are there but not yet recorded.
 fn in_project(scene: fn()) {
@@ -396,30 +396,57 @@ test "a reader that goes away ends the tool with 141" with scenarios {
 fn in_world(world: World, scene: fn()) {
   in_project(() => {
     for file in 0..file_count { write_file("f{file}", "0") }
-    for step in reverse 0..step_count {
-      inputs = world.inputs[step].map(file => "f{file}").join(" ")
-      written = outputs(step).map(file => "f{file}").join(" ")
-      _ = stale("record s{step} --in {inputs} --out {written} --setting n=0")
-    }
-
+    for step in reverse 0..step_count { _ = stale(first_record(step, world.script(step))) }
     scene()
   })
 }
 
+fn names(files: [Int]) -> Text { files.map(file => "f{file}").join(" ") }
+
+fn first_record(step: Int, script: Script) -> Text {
+  lists = "--in {names(script.inputs)} --out {names(script.outputs)}"
+  "record s{step} {lists} --setting n={script.setting}"
+}
+
+// A later record leaves out the lists that are as they were.
+fn record(world: World, step: Int, variation: Variation?) -> Text {
+  script = world.script(step, variation)
+  if not world.steps().has(step) { return first_record(step, script) }
+  list = match variation {
+    none => ""
+    some(:toggle_input(_)) => "--in {names(script.inputs)}"
+    some(:toggle_output(_)) => "--out {names(script.outputs)}"
+  }
+
+  "record s{step} {list} --setting n={script.setting}"
+}
+
 // Has something happen both in the model and in the project.
 fn happen(edit world: World, event: Event) {
-  if not world.apply(event) { return }
-  match event {
-    :write(file, value) => write_file("f{file}", "{value}")
-    :delete(file) => if read_file("f{file}") is not none { remove_file("f{file}") }
-    :set(step, value) => _ = stale("set n={value} --step s{step}")
-    :run(step) => {
-      for file in outputs(step) {
-        write_file("f{file}", "{world.files[file] else panic("it was just written")}")
-      }
+  command: Text? = match event {
+    :write(_, _) | :delete(_) => none
+    :set(step, value) => "set n={value} --step s{step}"
+    :run(step) => record(world, step, none)
+    :vary(step, variation) => record(world, step, variation)
+    :forget(step) => "forget s{step}"
+  }
 
-      _ = stale("record s{step} --setting n={world.settings[step]}")
+  // Every file is written again, which is a mere touch for those that the event leaves alone.
+  is_accepted = world.apply(event)
+  for file, contents in world.files {
+    if contents is some(value) {
+      write_file("f{file}", "{value}")
+    } else if read_file("f{file}") is not none {
+      remove_file("f{file}")
     }
+  }
+
+  arguments = command else return
+  if is_accepted {
+    _ = stale(arguments)
+  } else {
+    records = read_file(".stale.json")
+    expect run_command(arguments).exit_code == 2 and read_file(".stale.json") == records
   }
 }
 
@@ -431,10 +458,13 @@ fn recommended(line: Str) -> StepNumber? {
 
 fn expect_agreement(world: World) {
   rows = stale("status").lines().map(row => row.words().list().join(" "))
-  expect rows.size == 2 * step_count + 2
-  for file in 2..file_count {
-    expect rows.has("{world.label(file)} f{file} from s{maker(file)}")
-  }
+  expected = world.steps().flat_map(step => {
+    world.outputs(step).map(file => "{world.label(file)} f{file} from s{step}")
+  })
+
+  // The rows are followed by a blank line and the counts. An empty project only says how to begin.
+  expect rows.size == if expected.is_empty() { 1 } else { expected.size + 2 }
+  expect rows[..expected.size].sorted() == expected.sorted()
 
   // No command has changed any of her files.
   for file, value in world.files { expect read_file("f{file}") == value.map(n => "{n}") }
@@ -444,18 +474,15 @@ fn expect_agreement(world: World) {
     if line.strip_prefix("!  ") is some(warning) { flagged.push(warning.cut(' ').0) }
     step = recommended(line) else continue
     expect not listed.any(earlier => world.depends(earlier, step))
-    for file in outputs(step) {
+    for file in world.outputs(step) {
       expect flagged.has("f{file}") == (world.label(file) == "edited by hand")
     }
 
     listed.push(step)
   }
 
-  for step in 0..step_count {
-    expect listed.count(each => each == step) == if world.is_due(step) { 1 } else { 0 }
-  }
-
-  for file in 2..file_count {
+  expect listed.sorted() == world.steps().filter(step => world.is_due(step))
+  for file in 0..file_count {
     expect flagged.has("f{file}") == (world.label(file) == "edited by hand")
   }
 }
@@ -483,8 +510,10 @@ test "following the plan gives the same files as running everything again" (
   var world = World.new(reads)
   in_world(copy world, () => {
     for event in events { happen(edit world, event) }
-    for source in 0..2 {
-      if world.files[source] is none { happen(edit world, :write(source, 0)) }
+    for file in 0..file_count {
+      if world.maker(file) is none and world.files[file] is none {
+        happen(edit world, :write(file, 0))
+      }
     }
 
     // She gives up her hand edits, since no run would make them again.
@@ -500,7 +529,7 @@ test "following the plan gives the same files as running everything again" (
     }
 
     expect world.files == expected
-    expect stale("plan") == "Nothing to redo."
+    if not world.steps().is_empty() { expect stale("plan") == "Nothing to redo." }
   })
 }
 
