@@ -25,8 +25,9 @@
 - .stale.json can't be an input or an output, by that name or through symbolic links.
 - In a later record, `--in` and `--out` each replace their whole list, while `--setting` changes
   only the setting that it names. To drop a setting, forget the step and record it again.
-- A value from `stale set` stays wanted until a record gives that value, or it's set again. It
-  applies only to the steps that were recorded with that setting by then.
+- A value from `stale set` stays wanted until the step's record has that value, or it's set again.
+  It applies only to the steps that were recorded with that setting by then. While no other value is
+  wanted, a record may give any.
 - A missing source makes its readers stale. A missing output makes its readers possibly stale, if
   they read what its step last made, and leaves that step's other outputs as they were.
 - What was made from a hand-edited file is current, unless that file's step is on the redo list.

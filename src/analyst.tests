@@ -17,13 +17,17 @@ pub fn number(name: Str) -> Int { name[1..].to_int() else panic("{name} isn't in
 pub type Event =
   | write(FileNumber, Value)  // an edit, or a touch if the value is the same
   | delete(FileNumber)
-  | set(StepNumber, Value)
-  | run(StepNumber)  // as the plan would have it, which also brings back a forgotten step
+  | set(StepNumber?, Value)  // for one step, or for all
+  | run(StepNumber)          // as the plan would have it, which also brings back a forgotten step
   | vary(StepNumber, Variation)
   | forget(StepNumber)
 
-// Another way to run a step. A file is added to the list, or dropped if it's there already.
-pub type Variation = toggle_input(FileNumber) | toggle_output(FileNumber)
+// Another way to run a step. A toggled file is added to the list, or dropped if it's there already.
+pub type Variation =
+  | toggle_input(FileNumber)
+  | toggle_output(FileNumber)
+  | with_value(Value)  // whatever was asked for
+  | as_last_time       // with the old value, which the record doesn't mention
 
 // How a step is run.
 pub data Script { inputs: List<Int>, outputs: List<Int>, setting: Int }
@@ -33,7 +37,7 @@ pub data Run { script: Script, files: List<Int?>, is_forgotten: Bool = false }
 
 pub type World {
   pub readonly files: List<Int?> = List.filled(file_count, some(0)),
-  pub readonly settings: List<Int> = List.filled(step_count, 0),
+  pub readonly asked: List<Int?> = List.filled(step_count, none),  // values not yet recorded
   pub readonly last_runs: List<Run>,
 }
 
@@ -65,10 +69,13 @@ pub fn World.maker(self, file: Int) -> Int? {
 }
 
 pub fn World.script(self, step: Int, variation: Variation? = none) -> Script {
-  planned = Script { ..@last_runs[step].script, setting: @settings[step] }
+  last = @last_runs[step].script
+  planned = Script { ..last, setting: @asked[step] else last.setting }
   match variation else return planned {
     :toggle_input(file) => Script { ..planned, inputs: toggled(planned.inputs, file) }
     :toggle_output(file) => Script { ..planned, outputs: toggled(planned.outputs, file) }
+    :with_value(value) => Script { ..planned, setting: value }
+    :as_last_time => last
   }
 }
 
@@ -81,15 +88,19 @@ pub fn World.apply(edit self, event: Event) -> Bool {
   match event {
     :write(file, value) => @files[file] = value
     :delete(file) => @files[file] = none
-    :set(step, value) => {
-      if not @steps().has(step) { return false }
-      @settings[step] = value
+    :set(only, value) => {
+      chosen = @steps().filter(step => only is none or only == step)
+      if chosen.is_empty() { return false }
+      for step in chosen {
+        @asked[step] = if value == @last_runs[step].script.setting { none } else { some(value) }
+      }
     }
     :run(step) => return @run(step, @script(step))
     :vary(step, variation) => return @run(step, @script(step, variation))
     :forget(step) => {
       if not @steps().has(step) { return false }
       @last_runs[step].is_forgotten = true
+      @asked[step] = none
     }
   }
 
@@ -104,6 +115,7 @@ fn World.run(edit self, step: Int, script: Script) -> Bool {
 
   var after = copy self
   after.last_runs[step] = Run { script, files: @files }
+  if @asked[step] == script.setting { after.asked[step] = none }
   clashes = @steps().any(other => {
     other != step and @outputs(other).any(file => script.outputs.has(file))
   })
@@ -115,7 +127,7 @@ fn World.run(edit self, step: Int, script: Script) -> Bool {
 
 fn World.is_outdated(self, step: Int) -> Bool {
   last = @last_runs[step]
-  last.script.setting != @settings[step] or @inputs(step).any(file => {
+  @asked[step] is not none or @inputs(step).any(file => {
     will_come_back = @maker(file) is not none and @files[file] is none
     last.files[file] != if will_come_back { @as_made(file) } else { @files[file] }
   })

@@ -64,7 +64,7 @@ fn assess(world: World) -> Assessment {
       name: "s{step}",
       inputs: run.script.inputs.map(file => File { name: "f{file}", fingerprint: recorded[file] }),
       settings: [
-        Setting { name: "n", used: "{run.script.setting}", wanted: "{world.settings[step]}" },
+        Setting { name: "n", used: "{run.script.setting}", wanted: "{world.script(step).setting}" },
       ],
       outputs: run.script.outputs.map(file => File {
         name: "f{file}",

@@ -4,7 +4,7 @@ import server/scenarios {
   CommandResult, check_all_or_nothing, check_concurrent, main_host, read_file, remove_file,
   run_command, start_command, write_file,
 }
-import ./analyst { Event, Reads, Script, StepNumber, Variation, World, file_count, step_count }
+import ./analyst { Event, Reads, Run, Script, StepNumber, Variation, World, file_count, step_count }
 
 // Runs a test in a new project, whose files are there but not yet recorded.
 fn in_project(scene: fn()) {
@@ -405,15 +405,16 @@ fn names(files: [Int]) -> Text { files.map(file => "f{file}").join(" ") }
 
 fn first_record(step: Int, script: Script) -> Text {
   lists = "--in {names(script.inputs)} --out {names(script.outputs)}"
-  "record s{step} {lists} --setting n={script.setting}"
+  "record s{step} {lists} --setting k={step} --setting n={script.setting} --command make{step}"
 }
 
-// A later record leaves out the lists that are as they were.
+// A later record leaves out the command, the setting k, and the lists that are as they were.
 fn record(world: World, step: Int, variation: Variation?) -> Text {
   script = world.script(step, variation)
   if not world.steps().has(step) { return first_record(step, script) }
   list = match variation {
-    none => ""
+    some(:as_last_time) => return "record s{step}"
+    none | some(:with_value(_)) => ""
     some(:toggle_input(_)) => "--in {names(script.inputs)}"
     some(:toggle_output(_)) => "--out {names(script.outputs)}"
   }
@@ -425,7 +426,8 @@ fn record(world: World, step: Int, variation: Variation?) -> Text {
 fn happen(edit world: World, event: Event) {
   command: Text? = match event {
     :write(_, _) | :delete(_) => none
-    :set(step, value) => "set n={value} --step s{step}"
+    :set(none, value) => "set n={value}"
+    :set(some(step), value) => "set n={value} --step s{step}"
     :run(step) => record(world, step, none)
     :vary(step, variation) => record(world, step, variation)
     :forget(step) => "forget s{step}"
@@ -487,7 +489,31 @@ fn expect_agreement(world: World) {
   }
 }
 
-test "status and plan agree with the model, whatever the analyst does" (
+// How the SHA-256 digests of "0", "1" and "2" begin.
+const digests = ["5feceb66ffc8", "6b86b273ff34", "d4735e3a265e"]
+
+fn file_rows(role: Str, files: [Int], run: Run) -> List<Text> {
+  files.map(file => "{role} {digests[run.files[file] else panic("it was recorded")]} f{file}")
+}
+
+// Every step is compared after every event, so a command that touched another's record would show.
+fn expect_same_records(world: World) {
+  if world.steps().is_empty() { return }
+  expected = world.steps().map(step => {
+    run = world.last_runs[step]
+    asked = if world.asked[step] is some(value) { " (should be {value})" } else { "" }
+    rows = ["s{step} run make{step}"]
+      + file_rows("in", run.script.inputs, run)
+      + ["set k={step} set n={run.script.setting}{asked}"]
+      + file_rows("out", run.script.outputs, run)
+    rows.join(" ")
+  })
+
+  shown = stale("show").split_text("\n\n").map(entry => entry.words().list().join(" "))
+  expect shown.sorted() == expected
+}
+
+test "status, plan and show agree with the model, whatever the analyst does" (
   reads: Reads,
   events: List<Event>,
 ) with scenarios {
@@ -497,6 +523,7 @@ test "status and plan agree with the model, whatever the analyst does" (
     for event in events {
       happen(edit world, event)
       expect_agreement(world)
+      expect_same_records(world)
     }
   })
 }
