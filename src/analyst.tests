@@ -161,6 +161,15 @@ pub fn World.depends(self, step: Int, on: Int, hops: Int = step_count) -> Bool {
   })
 }
 
+// The steps that matter to someone who asks about these outputs. With none, she asks about all.
+pub fn World.behind(self, goals: [Int]) -> List<Int> {
+  @steps().filter(
+    step => goals.is_empty() or goals.any(goal => {
+      @maker(goal) is some(maker) and (maker == step or @depends(maker, step))
+    })
+  )
+}
+
 // What the files would hold if every step were run again, with no regard to any record. After as
 // many rounds as there are steps, their order doesn't matter.
 pub fn World.rebuilt(self) -> List<Int?> {

@@ -4,7 +4,9 @@ import server/scenarios {
   CommandResult, check_all_or_nothing, check_concurrent, main_host, read_file, remove_file,
   run_command, start_command, write_file,
 }
-import ./analyst { Event, Reads, Run, Script, StepNumber, Variation, World, file_count, step_count }
+import ./analyst {
+  Event, FileNumber, Reads, Run, Script, StepNumber, Variation, World, file_count, step_count,
+}
 
 // Runs a test in a new project, whose files are there but not yet recorded.
 fn in_project(scene: fn()) {
@@ -458,9 +460,16 @@ fn recommended(line: Str) -> StepNumber? {
   StepNumber.of(try (try line.cut_text(". s").1).cut(' ').0.to_int())
 }
 
-fn expect_agreement(world: World) {
-  rows = stale("status").lines().map(row => row.words().list().join(" "))
-  expected = world.steps().flat_map(step => {
+// Checks status and plan, when they're asked about these outputs, or about all if there are none.
+fn expect_agreement(world: World, goals: [Int] = []) {
+  steps = world.behind(goals)
+  outputs = steps.flat_map(step => world.outputs(step))
+  status = run_command("status --check {names(goals)}")
+  is_current = outputs.all(file => world.label(file) == "current")
+  expect status.stderr == "" and status.exit_code == if is_current { 0 } else { 1 }
+
+  rows = status.stdout.lines().map(row => row.words().list().join(" "))
+  expected = steps.flat_map(step => {
     world.outputs(step).map(file => "{world.label(file)} f{file} from s{step}")
   })
 
@@ -472,7 +481,7 @@ fn expect_agreement(world: World) {
   for file, value in world.files { expect read_file("f{file}") == value.map(n => "{n}") }
 
   var listed = List<Int>(), flagged = List<Text>()
-  for line in stale("plan").lines() {
+  for line in stale("plan {names(goals)}").lines() {
     if line.strip_prefix("!  ") is some(warning) { flagged.push(warning.cut(' ').0) }
     step = recommended(line) else continue
     expect not listed.any(earlier => world.depends(earlier, step))
@@ -483,10 +492,9 @@ fn expect_agreement(world: World) {
     listed.push(step)
   }
 
-  expect listed.sorted() == world.steps().filter(step => world.is_due(step))
-  for file in 0..file_count {
-    expect flagged.has("f{file}") == (world.label(file) == "edited by hand")
-  }
+  expect listed.sorted() == steps.filter(step => world.is_due(step))
+  edited = outputs.filter(file => world.label(file) == "edited by hand")
+  expect flagged.sorted() == edited.sorted().map(file => "f{file}")
 }
 
 // How the SHA-256 digests of "0", "1" and "2" begin.
@@ -524,6 +532,28 @@ test "status, plan and show agree with the model, whatever the analyst does" (
       happen(edit world, event)
       expect_agreement(world)
       expect_same_records(world)
+    }
+  })
+}
+
+// The model's labels are those of the whole project, so narrowing can't change one unnoticed.
+test "status and plan agree with the model, whichever outputs are named" (
+  reads: Reads,
+  events: List<Event>,
+  other: FileNumber,
+) with scenarios {
+  set_time_limit(120s)
+  var world = World.new(reads)
+  in_world(copy world, () => {
+    for event in events { happen(edit world, event) }
+    for file in 0..file_count {
+      if world.maker(file) is none {
+        expect_refusal("status f{file}", "no step makes f{file}")
+        continue
+      }
+
+      expect_agreement(world, [file])
+      if world.maker(other) is not none { expect_agreement(world, [other, file]) }
     }
   })
 }
