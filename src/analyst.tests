@@ -11,8 +11,15 @@ pub type StepNumber = Int where 0 <= it < step_count
 pub type FileNumber = Int where 0 <= it < file_count
 pub type Value = Int where 0 <= it <= 2
 
-// Step 3 is called s3, and file 3 is called f3.
-pub fn number(name: Str) -> Int { name[1..].to_int() else panic("{name} isn't in the model") }
+// Step 3 is called s3, and file 3 is called f3, or via/f3 through a link to the project's folder.
+pub fn number(name: Str) -> Int {
+  name.trim_prefix("via/")[1..].to_int() else panic("{name} isn't in the model")
+}
+
+// The odd steps read their inputs through the link.
+pub fn input_name(step: Int, file: Int) -> Text {
+  if step % 2 == 1 { "via/f{file}" } else { "f{file}" }
+}
 
 pub type Event =
   | write(FileNumber, Value)  // an edit, or a touch if the value is the same

@@ -1,6 +1,5 @@
 import ./analyst { Event, Reads, World, number }
-import ./samples { analysis, snapshot }
-import ./steps { Setting }
+import ./samples { analysis, assess, snapshot }
 
 // Lists the outputs that aren't current.
 fn labels(steps: [Step], changed: Str = "", missing: Str = "") -> Text {
@@ -54,31 +53,6 @@ test "a redone step clears doubts only if its results are identical" {
 
   steps[0].outputs[0].fingerprint = "new"
   expect labels(steps, changed: "raw clean") == "summary=stale notes=stale chart=possibly_stale"
-}
-
-fn assess(world: World) -> Assessment {
-  steps = world.steps().map(step => {
-    run = world.last_runs[step]
-    recorded = run.files.map(value => "{value else -1}")
-    Step {
-      name: "s{step}",
-      inputs: run.script.inputs.map(file => File { name: "f{file}", fingerprint: recorded[file] }),
-      settings: [
-        Setting { name: "n", used: "{run.script.setting}", wanted: "{world.script(step).setting}" },
-      ],
-      outputs: run.script.outputs.map(file => File {
-        name: "f{file}",
-        fingerprint: recorded[file],
-      }),
-    }
-  })
-
-  var now = Map<Text, Text>()
-  for file, contents in world.files {
-    if contents is some(value) { now["f{file}"] = "{value}" }
-  }
-
-  Assessment.of(Pipeline.of(steps), now)
 }
 
 // main.tests does this through the whole program, but can afford far fewer histories.

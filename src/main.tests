@@ -5,7 +5,8 @@ import server/scenarios {
   run_command, start_command, write_file,
 }
 import ./analyst {
-  Event, FileNumber, Reads, Run, Script, StepNumber, Variation, World, file_count, step_count,
+  Event, FileNumber, Reads, Run, Script, StepNumber, Variation, World, file_count, input_name,
+  step_count,
 }
 
 // Runs a test in a new project, whose files are there but not yet recorded.
@@ -397,6 +398,7 @@ test "a reader that goes away ends the tool with 141" with scenarios {
 // Runs a test in a project that has the model's files and steps, which are recorded last first.
 fn in_world(world: World, scene: fn()) {
   in_project(() => {
+    make_link(".", "via")
     for file in 0..file_count { write_file("f{file}", "0") }
     for step in reverse 0..step_count { _ = stale(first_record(step, world.script(step))) }
     scene()
@@ -405,8 +407,12 @@ fn in_world(world: World, scene: fn()) {
 
 fn names(files: [Int]) -> Text { files.map(file => "f{file}").join(" ") }
 
+fn input_names(step: Int, script: Script) -> Text {
+  script.inputs.map(file => input_name(step, file)).join(" ")
+}
+
 fn first_record(step: Int, script: Script) -> Text {
-  lists = "--in {names(script.inputs)} --out {names(script.outputs)}"
+  lists = "--in {input_names(step, script)} --out {names(script.outputs)}"
   "record s{step} {lists} --setting k={step} --setting n={script.setting} --command make{step}"
 }
 
@@ -417,7 +423,7 @@ fn record(world: World, step: Int, variation: Variation?) -> Text {
   list = match variation {
     some(:as_last_time) => return "record s{step}"
     none | some(:with_value(_)) => ""
-    some(:toggle_input(_)) => "--in {names(script.inputs)}"
+    some(:toggle_input(_)) => "--in {input_names(step, script)}"
     some(:toggle_output(_)) => "--out {names(script.outputs)}"
   }
 
@@ -461,10 +467,12 @@ fn recommended(line: Str) -> StepNumber? {
 }
 
 // Checks status and plan, when they're asked about these outputs, or about all if there are none.
+// A second output is named through the link.
 fn expect_agreement(world: World, goals: [Int] = []) {
   steps = world.behind(goals)
   outputs = steps.flat_map(step => world.outputs(step))
-  status = run_command("status --check {names(goals)}")
+  named = List.filled_by(goals.size, at => input_name(at, goals[at])).join(" ")
+  status = run_command("status --check {named}")
   is_current = outputs.all(file => world.label(file) == "current")
   expect status.stderr == "" and status.exit_code == if is_current { 0 } else { 1 }
 
@@ -481,7 +489,7 @@ fn expect_agreement(world: World, goals: [Int] = []) {
   for file, value in world.files { expect read_file("f{file}") == value.map(n => "{n}") }
 
   var listed = List<Int>(), flagged = List<Text>()
-  for line in stale("plan {names(goals)}").lines() {
+  for line in stale("plan {named}").lines() {
     if line.strip_prefix("!  ") is some(warning) { flagged.push(warning.cut(' ').0) }
     step = recommended(line) else continue
     expect not listed.any(earlier => world.depends(earlier, step))
@@ -500,9 +508,7 @@ fn expect_agreement(world: World, goals: [Int] = []) {
 // How the SHA-256 digests of "0", "1" and "2" begin.
 const digests = ["5feceb66ffc8", "6b86b273ff34", "d4735e3a265e"]
 
-fn file_rows(role: Str, files: [Int], run: Run) -> List<Text> {
-  files.map(file => "{role} {digests[run.files[file] else panic("it was recorded")]} f{file}")
-}
+fn digest(run: Run, file: Int) -> Text { digests[run.files[file] else panic("it was recorded")] }
 
 // Every step is compared after every event, so a command that touched another's record would show.
 fn expect_same_records(world: World) {
@@ -511,9 +517,9 @@ fn expect_same_records(world: World) {
     run = world.last_runs[step]
     asked = if world.asked[step] is some(value) { " (should be {value})" } else { "" }
     rows = ["s{step} run make{step}"]
-      + file_rows("in", run.script.inputs, run)
+      + run.script.inputs.map(file => "in {digest(run, file)} {input_name(step, file)}")
       + ["set k={step} set n={run.script.setting}{asked}"]
-      + file_rows("out", run.script.outputs, run)
+      + run.script.outputs.map(file => "out {digest(run, file)} f{file}")
     rows.join(" ")
   })
 

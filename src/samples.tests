@@ -1,6 +1,10 @@
-// Short ways to write steps in tests. Every file is recorded with the fingerprint "old".
-import ./steps { File, Snapshot, Step }
+// Short ways to write steps in tests.
+import ./analyst { World, input_name }
+import ./assessment { Assessment }
+import ./pipeline { Pipeline }
+import ./steps { File, Links, Setting, Snapshot, Step }
 
+// Every file is recorded with the fingerprint "old".
 pub fn step(name: Str, inputs: Str, outputs: Str) -> Step {
   Step { name, inputs: files(inputs), outputs: files(outputs) }
 }
@@ -26,4 +30,30 @@ pub fn analysis() -> List<Step> {
     step("summing", "clean", "summary notes"),
     step("plotting", "summary style", "chart"),
   ]
+}
+
+// What the program would find in the model's project. What a file holds serves as its fingerprint.
+pub fn assess(world: World) -> Assessment {
+  steps = world.steps().map(number => {
+    run = world.last_runs[number]
+    held = run.files.map(value => "{value else -1}")
+    wanted = world.script(number).setting
+    Step {
+      name: "s{number}",
+      inputs: run.script.inputs.map(file => {
+        File { name: input_name(number, file), fingerprint: held[file] }
+      }),
+      settings: [Setting { name: "n", used: "{run.script.setting}", wanted: "{wanted}" }],
+      outputs: run.script.outputs.map(file => File { name: "f{file}", fingerprint: held[file] }),
+    }
+  })
+
+  var links = Links {}, now = Map<Text, Text>()
+  for file, contents in world.files {
+    links.targets["via/f{file}"] = "f{file}"
+    value = contents else continue
+    for name in ["f{file}", "via/f{file}"] { now[name] = "{value}" }
+  }
+
+  Assessment.of(Pipeline.of(steps, links), now)
 }
