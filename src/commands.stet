@@ -5,14 +5,28 @@ import ./assessment { Assessment }
 import ./pipeline { Pipeline }
 import ./project { Project, Refusal, create_here, records_name }
 import ./report
-import ./steps { Command, File, Step, file_names }
+import ./steps { Command, File, Setting, Step, file_names, is_same_run }
 
 pub fn init() -> Text {
   create_here()
   "Started a project. Its records are kept in {records_name}.\n"
 }
 
+// No step is lost, changed or made up, unless it has this name.
+spec fn keeps_others(was: [Step], now: [Step], name: Str) -> Bool {
+  (every step in was { step.name == name or now.has(step) })
+    and every step in now { step.name == name or was.has(step) }
+}
+
 pub fn record(name: Str, recording: Recording) -> Text {
+  claim before Project.save(_, now) {
+    last Project.load returned was
+      and keeps_others(was, now, name)
+      and any step in now { step.name == name }
+  }
+
+  claim if succeeds { Project.save returned _ }
+
   project = Project.find()
   var printed = ""
   project.change((edit steps) => {
@@ -27,16 +41,43 @@ pub fn record(name: Str, recording: Recording) -> Text {
   printed
 }
 
+// Nothing changes but wanted values, each in a step that was chosen and to a value that was typed.
+spec fn only_asks(was: [Step], now: [Step], assignments: [Text], only: Text?) -> Bool {
+  now.size == was.size and every at, step in now {
+    is_same_run(was[at], step) and every index, setting in step.settings {
+      setting.wanted == was[at].settings[index].wanted
+        or ((only is none or only == step.name) and is_typed(setting, assignments))
+    }
+  }
+}
+
+spec fn is_typed(setting: Setting, assignments: [Text]) -> Bool {
+  any assignment in assignments {
+    assignment.cut('=') is (name, some(value)) and name == setting.name and value == setting.wanted
+  }
+}
+
 // Changes settings for every step that has them, or only for the one that's named.
 pub fn set(assignments: [Text], only: Text?) -> Text {
+  claim before Project.save(_, now) {
+    last Project.load returned was and only_asks(was, now, assignments, only)
+  }
+
+  claim if succeeds { Project.save returned _ }
+
   var printed = ""
   Project.find().change((edit steps) => {
+    spec was = steps
     for assignment in assignments {
+      invariant only_asks(was, steps, assignments, only)
+
       (name, some(value)) = assignment.cut('=')
         else fail Refusal { message: "write a setting as NAME=VALUE, and not as {assignment}" }
 
       var users = List<Text>()
       for edit step in steps {
+        invariant only_asks(was, steps, assignments, only)
+
         if (only is none or only == step.name) and step.want_setting(name, value) {
           users.push(step.name)
         }
@@ -70,6 +111,12 @@ pub fn show(files: [cli.File]) -> Text {
 }
 
 pub fn forget(name: Str) -> Text {
+  claim before Project.save(_, now) {
+    last Project.load returned was and keeps_others(was, now, name) and now.size == was.size - 1
+  }
+
+  claim if succeeds { Project.save returned _ }
+
   Project.find().change((edit steps) => {
     at = steps.find_where(step => step.name == name)
       else fail Refusal { message: "no step is called {name}" }
@@ -109,6 +156,8 @@ fn makers(project: Project, pipeline: Pipeline, files: [cli.File]) -> List<Int> 
 
 // Returns a step's new record. Whatever the command line leaves out is as it was last time.
 fn observe(project: Project, last: Step, recording: Recording) -> Step {
+  claim if succeeds { result.name == last.name }
+
   lists = recording.file_lists()
     else fail Refusal { message: "put --in or --out before the names of files" }
 

@@ -10,7 +10,11 @@ import ./pipeline { Tangle }
 import ./project { Project, Refusal, create_here }
 
 // Only the two functions that save the records may write to the disk.
-claim never uses files except [files.read, create_here, Project.change]
+claim never uses files except [files.read, create_here, Project.save, io.lock]
+
+// The records are saved only under the lock, by a command that says what it may change.
+claim never uses Project.save except [Project.change]
+claim never uses Project.change except [commands.record, commands.set, commands.forget]
 
 fn run(request: Request) -> u8 {
   match request {

@@ -48,8 +48,10 @@ pub fn Project.change<E>(self, apply: fn(edit List<Step>) fails E) {
   _lock = io.lock("{path(@top)}/")
   var steps = @load()
   apply(edit steps)
-  io.save(@path_of(records_name), encode(steps))
+  @save(steps)
 }
+
+fn Project.save(self, steps: [Step]) { io.save(@path_of(records_name), encode(steps)) }
 
 fn encode(steps: [Step]) -> Text { json.pretty(json.encode(Records { steps })) + "\n" }
 

@@ -44,8 +44,26 @@ pub fn Step.use_setting(edit self, name: Str, value: Str) {
   setting.used = value
 }
 
+// The two differ only in the values that are wanted. What the step ran with and made is the same.
+pub spec fn is_same_run(was: Step, now: Step) -> Bool {
+  now.name == was.name
+    and now.command == was.command
+    and now.inputs == was.inputs
+    and now.outputs == was.outputs
+    and now.settings.size == was.settings.size
+    and every at, setting in now.settings {
+      setting.name == was.settings[at].name and setting.used == was.settings[at].used
+    }
+}
+
 // Asks for a value from now on. Returns false if the step has no such setting.
 pub fn Step.want_setting(edit self, name: Str, value: Str) -> Bool {
+  claim is_same_run(old self, self)
+  claim every at, setting in @settings {
+    setting.wanted == (old self).settings[at].wanted
+      or (setting.name == name and setting.wanted == value)
+  }
+
   edit setting = @settings.first_where(each => each.name == name) else return false
   setting.wanted = value
   true
