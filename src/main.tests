@@ -237,10 +237,23 @@ test "a change spreads one step at a time, and stops where a result is identical
     expect stale("record cleaning").ends_with("  out  clean  changed\nNow stale: summing")
     expect stale("plan").contains("""
       1. summing (stale)
-         why   cleaning has since made a different clean
+         why   cleaning last made a different clean
       """)
     expect stale("record summing").ends_with("  out  summary  identical\nNo change for: plotting")
     expect stale("plan") == "Nothing to redo."
+  })
+}
+
+test "a step that read a hand edit is stale once that's undone, though nothing was made since"
+    with scenarios {
+  in_analysis(() => {
+    write_file("summary", "fixed a typo")
+    _ = stale("record plotting")
+    write_file("summary", "3")
+    expect stale("plan").contains("""
+      1. plotting (stale)
+         why   summing last made a different summary
+      """)
   })
 }
 

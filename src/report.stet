@@ -173,7 +173,7 @@ table change_text(change: Change) -> Text {
   :source_changed(file)      => "{file} has changed"
   :source_missing(file)      => "{file} is missing, and no step makes it"
   :input_edited(file)        => "{file} was edited by hand"
-  :input_remade(file, maker) => "{maker} has since made a different {file}"
+  :input_remade(file, maker) => "{maker} last made a different {file}"
   :setting_changed(setting)  => setting_change_text(setting)
   :output_missing(file)      => "{file} is missing"
 }
