@@ -1,5 +1,5 @@
 // A model of an analyst's project, written from SPEC.md and NOTES.md. It shares no code with the
-// program, and main.tests and assessment.tests compare the two.
+// program, and several tests compare the two.
 //
 // Files are numbered. At first 0 and 1 are sources, and step s writes 2s + 2 and 2s + 3. Each holds
 // a small number, so that a redone step often gives identical results.

@@ -8,6 +8,7 @@ import ./analyst {
   Event, FileNumber, Reads, Run, Script, StepNumber, Variation, World, file_count, input_name,
   step_count,
 }
+import ./skeptic { expect_true_causes }
 
 // Runs a test in a new project, whose files are there but not yet recorded.
 fn in_project(scene: fn()) {
@@ -501,8 +502,11 @@ fn expect_agreement(world: World, goals: [Int] = []) {
   // No command has changed any of her files.
   for file, value in world.files { expect read_file("f{file}") == value.map(n => "{n}") }
 
+  plan = stale("plan {named}")
+  expect_true_causes(world, plan, goals)
+
   var listed = List<Int>(), flagged = List<Text>()
-  for line in stale("plan {named}").lines() {
+  for line in plan.lines() {
     if line.strip_prefix("!  ") is some(warning) { flagged.push(warning.cut(' ').0) }
     step = recommended(line) else continue
     expect not listed.any(earlier => world.depends(earlier, step))
