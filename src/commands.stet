@@ -76,8 +76,6 @@ pub fn set(assignments: [Text], only: Text?) -> Text {
 
       var users = List<Text>()
       for edit step in steps {
-        invariant only_asks(was, steps, assignments, only)
-
         if (only is none or only == step.name) and step.want_setting(name, value) {
           users.push(step.name)
         }

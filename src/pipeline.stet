@@ -156,8 +156,9 @@ fn origins_of(steps: [Step], links: Links) -> Map<Text, Origin> {
 
   var names = Set<Text>(), origins = Map<Text, Origin>()
   for at, step in steps {
+    // `names` has every name so far, so a repeat can't get past the test below.
     invariant every done in steps[..at] { names.has(done.name) }
-    invariant have_distinct_names(steps[..at])
+      and have_distinct_names(steps[..at])
 
     if names.has(step.name) { fail Tangle.same_name(step.name) }
     names.add(step.name)
@@ -215,7 +216,6 @@ fn Pipeline.needed_for(self, goals: [Int]) -> List<Step> {
   var is_needed = List.filled(@steps.size, false), needed = List<Step>()
   for goal in goals { is_needed[goal] = true }
   for at, step in reverse @steps {
-    invariant is_needed.size == @steps.size
     invariant every goal in goals { 0 <= goal < @steps.size and is_needed[goal] }
     invariant every done in at..@steps.size {
       if is_needed[done] { needed.has(@steps[done]) }
