@@ -2,7 +2,7 @@
 import cli
 import ./arguments { Recording }
 import ./assessment { Assessment }
-import ./pipeline { Pipeline }
+import ./pipeline { Pipeline, is_part_of }
 import ./project { Project, Refusal, create_here, records_name }
 import ./report
 import ./steps { Command, File, Setting, Step, file_names, is_same_run }
@@ -131,6 +131,27 @@ fn arrange(project: Project, steps: [Step]) -> Pipeline {
 
 // Assesses these outputs and all that they depend on, or the whole project if there are none.
 fn assess(files: [cli.File]) -> Assessment {
+  // These meet what `narrowing_changes_no_label` requires, in promises.stet.
+  claim if succeeds {
+    last arrange returned whole
+      and is_part_of(result.pipeline, whole)
+      and if files.is_empty() {
+        result.pipeline.steps == whole.steps
+      } else {
+        last makers returned goals
+          and every goal in goals { result.pipeline.steps.has(whole.steps[goal]) }
+      }
+  }
+
+  claim if succeeds {
+    last Project.snapshot(_, names) returned found
+      and identical(result.snapshot, found)
+      and every step in result.pipeline.steps {
+        (every input in step.inputs { names.has(input.name) })
+          and every output in step.outputs { names.has(output.name) }
+      }
+  }
+
   project = Project.find()
   whole = arrange(project, project.load())
   pipeline = if files.is_empty() { whole } else { whole.narrowed_to(makers(project, whole, files)) }
