@@ -95,13 +95,21 @@ pub fn set(assignments: [Text], only: Text?) -> Text {
 
 // Also returns whether every output is current.
 pub fn status(files: [cli.File]) -> (Text, Bool) {
+  claim never uses files except [files.read]
+
   outputs = assess(files).outputs()
   (report.status(outputs), outputs.all(output => output.label is :current))
 }
 
-pub fn plan(files: [cli.File]) -> Text { report.plan(assess(files)) }
+pub fn plan(files: [cli.File]) -> Text {
+  claim never uses files except [files.read]
+
+  report.plan(assess(files))
+}
 
 pub fn show(files: [cli.File]) -> Text {
+  claim never uses files except [files.read]
+
   project = Project.find()
   pipeline = arrange(project, project.load())
   if files.is_empty() { return report.records(pipeline.steps) }
