@@ -105,22 +105,72 @@ and forget to record it, its new results look like hand edits.
 
 ## What's proved, and what's only tested
 
-These are proved for any records and any fingerprints (src/promises.stet, src/pipeline.stet and
-src/plan.stet):
+### Proved
+
+These hold for any records and any fingerprints.
+
+The labels (src/promises.stet):
 
 - An output is current only if it, its step's inputs and its step's settings are all as recorded,
   and none of those inputs is a stale or possibly stale output.
 - If every file's fingerprint and every setting is as recorded, nothing is stale or needs redoing.
 - An output is current again as soon as it and all that its step used are as recorded, and the
   generated inputs among them are current. That's what clears doubts after an identical result.
+- An output that wasn't edited by hand is stale exactly when a change is known: it's missing, or one
+  of its step's settings or inputs differs from the record. A missing source counts. A deleted input
+  doesn't, if another step makes it and last made just what was read.
+- An output is possibly stale only if one of its inputs isn't current, and is made by a step on the
+  redo list.
+- Naming outputs to `status` or `plan` keeps the steps that were found to make them, and every step
+  that those depend on. Each kept output has the label that it has in the whole project, and each
+  kept step is on the redo list just if it would be there.
+
+The redo list (src/promises.stet, src/pipeline.stet, src/plan.stet and src/causes.stet):
+
 - The step of each stale or possibly stale output is on the redo list. No step is on it twice, or
   before a step that it depends on.
 - Each output whose fingerprint differs from its record is labeled as edited by hand, and the redo
   list flags it before its step.
-- Only the two functions that save the records write to the disk.
+- Each listed step has a cause, and each change that's given is a real difference from the record.
+- A chain starts at a real change to its first step, and ends at the step that makes the input in
+  doubt. Each step on it, named or only counted, is on the redo list and reads an output of the one
+  before.
 
-The rest is only tested: taking fingerprints (so that a touch changes nothing), following links,
-recording and changing settings, narrowing to chosen outputs, the chains of causes, refusing only
-tangled records, and the printed text. The tests compare the whole program with a separate model on
-generated histories, run two commands at once, cut the power during saves, and run the built program
-on 20,000 steps and on a file of 1 GB.
+The records (src/commands.stet and src/main.stet):
+
+- `record` and `forget` don't lose, change or add the record of any step but the one that's named.
+- `set` changes nothing but wanted values: only in the chosen steps, and only to what was typed for
+  that setting.
+- None of the three succeeds without saving, and `status`, `plan` and `show` write to no file.
+- Only the two functions that save the records write to the disk, apart from taking the lock.
+
+### Where the proofs stop
+
+They begin at the records as they were loaded, the fingerprints that were taken and the links that
+were followed. They end at the labels, lists and causes before those are put into words, and at the
+records as they're handed over to be saved. A rule about an answer holds if the command gets that
+far, so the proofs don't rule out a refusal or a crash. If a file is changed while a command runs,
+between the reads of two of its names, a cause may name the wrong kind of change.
+
+### Only tested
+
+- Taking fingerprints (so that a touch changes nothing), following links, and finding the step that
+  makes a named output.
+- That `record` puts the right files and values in its own step's record, and that `set` reaches
+  every step that it should.
+- That the plan gives all of a step's causes.
+- That a sound record is accepted.
+- That the records are loaded as they were saved, and are never lost or half written.
+- The printed text and the exit codes.
+
+The tests compare `status`, `plan` and `show` with a separate model on generated histories of four
+steps. In those the analyst edits and deletes files, changes settings, forgets steps, changes their
+lists of files, records old values, reads through a link, and names outputs. Other tests run two
+commands at once, cut the power during saves, and run the built program on 20,000 steps and on a
+file of 1 GB.
+
+### Checked at run time
+
+`record`, `status`, `plan` and `show` stop if two steps make one file, or if a step depends on
+itself. `record` also checks that its files exist, and that none of them is .stale.json, by that
+name or through symbolic links.
