@@ -127,6 +127,14 @@ test "a record that makes no sense is refused, and changes nothing" with scenari
   })
 }
 
+test "a record with no step's name is refused, and isn't named after its input" with scenarios {
+  in_project(() => {
+    ran = run_command("record --in raw --out clean")
+    expect ran.exit_code == 2 and ran.stderr.contains("put the step's name before --in and --out")
+    expect stale("show").starts_with("Nothing is recorded yet.")
+  })
+}
+
 fn expect_untrackable(name: Str) {
   message = "{name} is .stale.json, which changes with every record, so it can't be tracked"
   expect_refusal("record g --out {name}", message)
