@@ -135,6 +135,31 @@ test "a record with no step's name is refused, and isn't named after its input" 
   })
 }
 
+// The parts of a record's command line, in the order in which `show` gives them back.
+table Phrase | typed: Str       | shown: Str {
+  step       | "cleaning"       | "cleaning"
+  command    | "--command make" | "run make"
+  inputs     | "--in raw style" | "in 6b86b273ff34 raw in 4b227777d4dd style"
+  setting    | "--setting k=1"  | "set k=1"
+  outputs    | "--out clean"    | "out d4735e3a265e clean"
+}
+
+test "in any order, each word of a record means what it was typed as, or the record is refused" (
+  drawn: [Phrase; 8],
+) with scenarios {
+  phrases = Set.of(drawn).keys()
+  is_named = phrases.first_where(phrase => phrase is :step | :inputs | :outputs) is some(:step)
+  in_project(() => {
+    ran = run_command("record {phrases.map(phrase => phrase.typed).join(" ")}")
+    if is_named and phrases.has(:outputs) {
+      expected = Phrase.all.filter(phrase => phrases.has(phrase)).map(phrase => phrase.shown)
+      expect ran.exit_code == 0 and stale("show").words().list().join(" ") == expected.join(" ")
+    } else {
+      expect ran.exit_code == 2 and stale("show").starts_with("Nothing is recorded yet.")
+    }
+  })
+}
+
 fn expect_untrackable(name: Str) {
   message = "{name} is .stale.json, which changes with every record, so it can't be tracked"
   expect_refusal("record g --out {name}", message)
