@@ -4,7 +4,7 @@ import cli
 import file_details
 import io
 import system
-import ./arguments { Request }
+import ./arguments { Recording, Request }
 import ./commands
 import ./pipeline { Tangle }
 import ./project { Project, Refusal, create_here }
@@ -19,7 +19,7 @@ claim never uses Project.change except [commands.record, commands.set, commands.
 fn run(request: Request) -> u8 {
   match request {
     :init => print(commands.init())
-    :record(step, recording) => print(commands.record(step, recording))
+    :record(recording) => print(commands.record(step_name(recording), recording))
     :set(settings, scope) => print(commands.set(settings, scope.step))
     :status(files, checking) => {
       (printed, is_current) = commands.status(files)
@@ -32,6 +32,17 @@ fn run(request: Request) -> u8 {
   }
 
   0
+}
+
+fn step_name(recording: Recording) -> Text {
+  name = recording.step() else fail Refusal { message: "put the step's name before --in and --out" }
+
+  // The plan prints a step's name as an argument, where a dash would make it an option.
+  if name.is_blank() or name.starts_with("-") {
+    fail Refusal { message: "a step's name can't be blank or start with a dash" }
+  }
+
+  name
 }
 
 fn print(text: Str) { io.with_stdout(add => add(text)) }

@@ -123,7 +123,9 @@ test "a record that makes no sense is refused, and changes nothing" with scenari
       "record b -i clean -o raw",
       "steps can't depend on each other: a needs b needs a",
     )
-    expect run_command("record ' ' -o chart").exit_code == 2
+    for arguments in ["record ' ' -o chart", "record -- -b"] {
+      expect_refusal(arguments, "a step's name can't be blank or start with a dash")
+    }
   })
 }
 
