@@ -361,6 +361,30 @@ test "a changed setting makes its step stale until the new value is recorded" wi
   })
 }
 
+// Types the plan's first `stale record` just as it's printed.
+fn record_as_planned() {
+  arguments = stale("plan").cut_text("\n   then  stale ").1 else panic("a step is listed")
+  _ = stale(arguments.cut('\n').0)
+}
+
+test "the plan's record works for a setting with a dash or a tab" with scenarios {
+  (name, value) = each(("-x", "2"), ("separator", "\t"))
+  in_project(() => {
+    _ = stale("record cutting -o clean --setting={name}=1")
+    _ = stale("set -- '{name}={value}'")
+    record_as_planned()
+    expect stale("plan") == "Nothing to redo."
+  })
+}
+
+test "the plan keeps a tab in a step's command" with scenarios {
+  in_project(() => {
+    _ = stale("record cutting -o clean -c \"awk -F '\t' -f cut.awk\"")
+    remove_file("clean")
+    expect stale("plan").contains("\n   run   awk -F '\t' -f cut.awk\n")
+  })
+}
+
 test "a setting is changed for all of its steps or for one, and can be changed back"
     with scenarios {
   in_analysis(() => {

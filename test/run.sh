@@ -47,3 +47,11 @@ expect_exit 0 "$PROGRAM" record plot --command 'Rscript plot.R'
 rm chart.svg
 expect_exit 0 "$PROGRAM" plan
 expect_text out 'cd    figures'
+
+# cd would take a folder's leading dash for an option.
+touch chart.svg
+mkdir ../-old
+cd ../-old
+expect_exit 0 "$PROGRAM" record plot --command 'Rscript plot.R'
+expect_exit 0 "$PROGRAM" show
+expect_text out 'cd    ./-old'
