@@ -4,6 +4,7 @@ import server/scenarios {
   CommandResult, check_all_or_nothing, check_concurrent, main_host, read_file, remove_file,
   run_command, start_command, write_file,
 }
+import shlex
 import ./analyst {
   Event, FileNumber, Reads, Run, Script, StepNumber, Variation, World, file_count, input_name,
   step_count,
@@ -372,6 +373,27 @@ test "the plan's record works for a setting with a dash or a tab" with scenarios
   in_project(() => {
     _ = stale("record cutting -o clean --setting={name}=1")
     _ = stale("set -- '{name}={value}'")
+    record_as_planned()
+    expect stale("plan") == "Nothing to redo."
+  })
+}
+
+// No argument can hold a NUL, and `record` takes no names but these.
+type Typed = Text where not it.contains("\u{0}")
+type TypedStep = Typed where not it.is_blank() and not it.starts_with("-")
+type TypedName = Typed where not it.is_empty() and not it.contains("=")
+
+test "the plan's record settles its step, whatever the names and the value" (
+  step: TypedStep,
+  name: TypedName,
+  value: Typed,
+  is_dashed: Bool,
+) with scenarios {
+  setting = if is_dashed { "-{name}" } else { "{name}" }
+  in_project(() => {
+    _ = stale(shlex.join(["record", step, "-o", "clean", "--setting={setting}=not {value}"]))
+    _ = stale(shlex.join(["set", "--", "{setting}={value}"]))
+    expect stale("plan").char_list().filter(char => char.is_unsafe_to_print()) == ['\n'; 4]
     record_as_planned()
     expect stale("plan") == "Nothing to redo."
   })
