@@ -34,6 +34,9 @@
 - A record warns if an output changed and no input or setting did, but it still takes the new result.
 - A file that's there but can't be read, or that changes while it's read, stops the command.
 - Files and folders are printed as paths from the project's top. Those outside it are absolute.
+- The plan's `cd` and `stale record` can be typed just as they're printed. They spell a character that
+  can't be shown as `$'\t'` or the like, which bash and zsh read, though some older shells don't.
+  In a file's name it's shown as U+FFFD, and so it is in a step's command, unless it's a tab.
 - Symbolic links are followed afresh by each command. Hard links count as separate files.
 - A printed chain names its first step and its last five, and counts the rest. Where a step has
   several causes, chains follow the first, and the step's own entry lists them all.

@@ -1,6 +1,7 @@
 // The words that the commands print.
 import printf
 import shlex
+import system
 import unicode
 import ./assessment { Assessment, Label, Labeled, Verdict }
 import ./causes { Cause, Change, explain }
@@ -59,11 +60,11 @@ fn file_rows(role: Str, before: List<File>?, files: [File]) -> List<List<Text>> 
 
 fn setting_row(setting: Setting) -> List<Text> {
   var row: List<Text> = ["  set", assignment(setting.name, setting.used)]
-  if setting.has_changed() { row.push("should be {shlex.quote(setting.wanted)}") }
+  if setting.has_changed() { row.push("should be {quoted(setting.wanted)}") }
   row
 }
 
-fn assignment(name: Str, value: Str) -> Text { "{shlex.quote(name)}={shlex.quote(value)}" }
+fn assignment(name: Str, value: Str) -> Text { "{quoted(name)}={quoted(value)}" }
 
 pub fn setting_set(name: Str, value: Str, steps: [Text]) -> Text {
   line("Set {assignment(name, value)} for {steps.join(", ")}.")
@@ -81,7 +82,7 @@ fn record_entry(step: Step) -> Text {
   if step.command is some(command) { entry += command_detail("run", command) }
   for input in step.inputs { entry += detail("in", fingerprinted(input)) }
   for setting in step.settings {
-    wanted = if setting.has_changed() { " (should be {shlex.quote(setting.wanted)})" } else { "" }
+    wanted = if setting.has_changed() { " (should be {quoted(setting.wanted)})" } else { "" }
     entry += detail("set", assignment(setting.name, setting.used) + wanted)
   }
 
@@ -153,8 +154,14 @@ fn redo_entry(number: Int, step: Step, verdict: Verdict, causes: [Cause]) -> Tex
     entry += command_detail(if changed.is_empty() { "run" } else { "adapt" }, command)
   }
 
-  options = changed.map(setting => " --setting {assignment(setting.name, setting.wanted)}")
-  entry + detail("then", "stale record {shlex.quote(step.name)}{options.join("")}")
+  options = changed.map(setting => " {setting_option(setting)}")
+  entry + detail("then", "stale record {quoted(step.name)}{options.join("")}")
+}
+
+// A name that starts with a dash would be taken for an option, unless it's joined on.
+fn setting_option(setting: Setting) -> Text {
+  separator = if setting.name.starts_with("-") { "=" } else { " " }
+  "--setting{separator}{assignment(setting.name, setting.wanted)}"
 }
 
 fn cause_text(cause: Cause) -> Text {
@@ -179,24 +186,42 @@ table change_text(change: Change) -> Text {
 }
 
 fn setting_change_text(setting: Setting) -> Text {
-  "{setting.name} has changed from {shlex.quote(setting.used)} to {shlex.quote(setting.wanted)}"
+  "{setting.name} has changed from {quoted(setting.used)} to {quoted(setting.wanted)}"
 }
 
 fn command_detail(heading: Str, command: Command) -> Text {
-  var printed = if command.folder.is_empty() {
-    ""
-  } else {
-    detail("cd", shlex.quote(command.folder))
-  }
-
+  folder = if command.folder.starts_with("-") { "./{command.folder}" } else { command.folder }
+  var printed = if folder.is_empty() { "" } else { detail("cd", quoted(folder)) }
   for at, part in command.line.lines() {
-    printed += detail(if at == 0 { heading } else { "" }, part)
+    // A tab may be part of what the command means, and does no harm to a terminal.
+    shown = part.split('\t').map(piece => printf.replace_control_chars(piece)).join("\t")
+    printed += "{margin(if at == 0 { heading } else { "" })}{shown}\n"
   }
 
   printed
 }
 
-fn detail(heading: Str, text: Str) -> Text { line("   {heading.pad_end(5)} {text}") }
+fn detail(heading: Str, text: Str) -> Text { line(margin(heading) + text) }
+
+fn margin(heading: Str) -> Text { "   {heading.pad_end(5)} " }
+
+// Quotes a word for a shell. What can't be printed is spelled out, as in $'\t', so it's not lost.
+fn quoted(word: Str) -> Text {
+  chars = word.char_list()
+  if not chars.any(char => char.is_unsafe_to_print()) { return shlex.quote(word) }
+  "$'{chars.map(char => escaped(char)).join("")}'"
+}
+
+fn escaped(char: Char) -> Text {
+  match char {
+    '\t' => `\t`
+    '\n' => `\n`
+    '\\' | '\'' => "\\{char}"
+    _ if char.is_unsafe_to_print() =>
+      system.raw_name_bytes("{char}").map(byte => "\\{Int(byte).to_radix(8, 3)}").join("")
+    _ => "{char}"
+  }
+}
 
 // A name may hold anything, so this keeps it from adding a line or controlling the terminal.
 fn line(text: Str) -> Text { printf.replace_control_chars(text) + "\n" }
