@@ -101,6 +101,13 @@ test "a record warns of a result that changed for no recorded reason" with scena
   })
 }
 
+test "listing the same inputs in another order doesn't explain a changed result" with scenarios {
+  in_analysis(() => {
+    write_file("chart", "retouched")
+    expect stale("record plotting --in style summary").contains("\n!  An output changed")
+  })
+}
+
 test "a record that makes no sense is refused, and changes nothing" with scenarios {
   in_project(() => {
     _ = stale("record a -i raw -o clean")
