@@ -27,7 +27,7 @@ pub fn recorded(before: Step?, step: Step) -> Text {
 
 fn has_unexplained_change(last: Step, step: Step) -> Bool {
   made = Map.of(last.outputs, file => (file.name, file.fingerprint))
-  last.inputs == step.inputs
+  Set.of(last.inputs) == Set.of(step.inputs)
     and last.settings.map(setting => setting.used) == step.settings.map(setting => setting.used)
     and step.outputs.any(file => made.get(file.name) is some(was) and was != file.fingerprint)
 }
