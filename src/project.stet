@@ -45,6 +45,8 @@ pub fn Project.load(self) -> List<Step> {
 
 // Every command that changes the records does it here, while other runs wait for their turn.
 pub fn Project.change<E>(self, apply: fn(edit List<Step>) fails E) {
+  claim before Project.load(_) { io.lock returned _ }
+
   _lock = io.lock("{path(@top)}/")
   var steps = @load()
   apply(edit steps)
