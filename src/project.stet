@@ -47,7 +47,9 @@ pub fn Project.load(self) -> List<Step> {
 pub fn Project.change<E>(self, apply: fn(edit List<Step>) fails E) {
   claim before Project.load(_) { io.lock returned _ }
 
-  _lock = io.lock("{path(@top)}/")
+  // The lock is on the folder that really holds the records, since others may link to them.
+  folder = parent(resolved(@absolute(records_name)))
+  _lock = io.lock("{path(folder)}/")
   var steps = @load()
   apply(edit steps)
   @save(steps)
