@@ -433,6 +433,17 @@ test "a setting is changed for all of its steps or for one, and can be changed b
   })
 }
 
+test "a second --step or --command is refused, and doesn't replace the first" with scenarios {
+  in_analysis(() => {
+    for step in ["cleaning", "plotting"] { _ = stale("record {step} -s year=2025") }
+    expect_refusal(
+      "set year=2026 --step cleaning --step plotting",
+      "--step was given twice (see --help)",
+    )
+    expect_refusal("record cleaning -c one -c two", "--command was given twice (see --help)")
+  })
+}
+
 test "naming an output narrows status and plan to what it depends on" with scenarios {
   in_analysis(() => {
     write_file("style", "new")
