@@ -48,7 +48,7 @@ fn step_name(recording: Recording) -> Text {
 fn print(text: Str) { io.with_stdout(add => add(text)) }
 
 fn main() -> u8 {
-  request = cli.read<Request>("stale") catch e { return cli.report(e) }
+  request = cli.read<Request>("stale", reject_repeats: true) catch e { return cli.report(e) }
   run(request) catch e {
     message = match e {
       Refusal(refusal) => copy refusal.message
