@@ -128,7 +128,9 @@ spec fn is_true(found: Assessment, at: Int, cause: Cause) -> Bool {
   step = found.pipeline.steps.get(at) else return false
   match cause {
     :own(change) => has_happened(found, step, change)
-    :doubt(file, chain) => (any input in step.inputs { input.name == file })
+    :doubt(file, chain) => (any input in step.inputs {
+      input.name == file and found.input_state(input) is :in_doubt
+    })
       and found.pipeline.origin_of(file) is some(made)
       and leads_to(found, chain, made.step)
   }

@@ -58,6 +58,11 @@ pub spec fn is_same_run(was: Step, now: Step) -> Bool {
 
 // Asks for a value from now on. Returns false if the step has no such setting.
 pub fn Step.want_setting(edit self, name: Str, value: Str) -> Bool {
+  claim result == any setting in @settings { setting.name == name }
+  claim if result {
+    any setting in @settings { setting.name == name and setting.wanted == value }
+  }
+
   claim is_same_run(old self, self)
   claim every at, setting in @settings {
     setting.wanted == (old self).settings[at].wanted
