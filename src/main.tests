@@ -493,6 +493,29 @@ test "an empty project says how to begin" with scenarios {
   })
 }
 
+const sample_records: [u8] = embed "sample_records.json"
+
+// This has every part of the format, so that a thorough run can damage each.
+test "records that were saved earlier are read" with scenarios {
+  files: List<(Str, [u8])> = [(".stale.json", sample_records), ("raw", "1"), ("clean", "2")]
+  scenarios.run(main, autostart: false, files: files, () => {
+    expect stale("plan") == """
+      2 steps to redo.
+
+      1. cleaning (stale)
+         why   year has changed from 2025 to 2026
+         cd    scripts
+         adapt python clean.py
+         then  stale record cleaning --setting year=2026
+
+      2. summing (stale)
+         why   year has changed from 2025 to 2026 -> cleaning -> clean may change
+         why   tables/summary is missing
+         then  stale record summing
+      """
+  })
+}
+
 test "damaged records are reported, and never overwritten" with scenarios {
   in_project(() => {
     write_file(".stale.json", "\{}")
