@@ -7,6 +7,17 @@
   say so, with `stale set`. Settings that live in a file are tracked by making that file an input.
 - **Does "every step appears once" include the current ones?** We list only the steps that need
   redoing, or may.
+- **Should `record` ask before it takes an output that's labeled as edited by hand?** It can't tell
+  an edit from a new run, so we take the analyst's word. If she records a stale step without running
+  it, its hand edits become its results, and there's no warning if an input had changed too.
+- **Is a hard link to an output the same file?** We say no, as many programs break the link when they
+  save. So what's made from it can be current while the output is stale, as with an unrecorded copy.
+- **May a step's output be a symbolic link to its input, or to another output?** We count the two as
+  one file, and refuse the record. If such a link is made later, `status`, `plan` and `show` stop
+  until it's undone or the step's record is mended. The other way is to track the link itself.
+- **Should one unreadable file stop the whole report?** We stop, as no label fits it. A name whose
+  links can't be followed, as in a loop, stops even a command about other steps, apart from `set`
+  and `forget`. The other way is a fifth label.
 
 ## Rules that must always hold
 1. An output is never called current if it, an input or a setting differs from the record, or if it
@@ -23,6 +34,8 @@
 - A record is refused if two steps would make the same file, or a step would depend on itself. That
   includes a script that rewrites its input in place.
 - .stale.json can't be an input or an output, by that name or through symbolic links.
+- A step's name comes before `--in` and `--out`. Every bare word after those is a file, even after
+  another option, so quote a `--command` of several words. It and `--step` can be given only once.
 - In a later record, `--in` and `--out` each replace their whole list, while `--setting` changes
   only the setting that it names. To drop a setting, forget the step and record it again.
 - A value from `stale set` stays wanted until the step's record has that value, or it's set again.
@@ -37,7 +50,10 @@
 - The plan's `cd` and `stale record` can be typed just as they're printed. They spell a character that
   can't be shown as `$'\t'` or the like, which bash and zsh read, though some older shells don't.
   In a file's name it's shown as U+FFFD, and so it is in a step's command, unless it's a tab.
-- Symbolic links are followed afresh by each command. Hard links count as separate files.
+- Symbolic links in a recorded name are followed afresh by each command. But a link that comes before
+  a `..`, or that led to the working folder, is followed once, and its target is what's recorded.
+- Folders that share .stale.json through a symbolic link take turns to change it. Each reads the
+  recorded names from its own top.
 - A printed chain names its first step and its last five, and counts the rest. Where a step has
   several causes, chains follow the first, and the step's own entry lists them all.
 - A project inside another's folder is a separate project.

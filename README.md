@@ -142,6 +142,7 @@ The records (src/commands.stet and src/main.stet):
 - `set` changes nothing but wanted values: only in the chosen steps, and only to what was typed for
   that setting.
 - None of the three succeeds without saving, and `status`, `plan` and `show` write to no file.
+- None of the three loads the records until it has taken a lock.
 - Only the two functions that save the records write to the disk, apart from taking the lock.
 
 ### Where the proofs stop
@@ -160,8 +161,11 @@ between the reads of two of its names, a cause may name the wrong kind of change
   every step that it should.
 - That the plan gives all of a step's causes.
 - That a sound record is accepted.
-- That the records are loaded as they were saved, and are never lost or half written.
-- The printed text and the exit codes.
+- That the records are loaded as they were saved, and are never lost or half written. That includes
+  taking the right lock, and holding it until the save.
+- Reading the command line.
+- The printed text and the exit codes, including the warning from `record`, and that the plan's
+  `stale record` works as it's printed.
 
 The tests compare `status`, `plan` and `show` with a separate model on generated histories of four
 steps. In those the analyst edits and deletes files, changes settings, forgets steps, changes their
