@@ -136,13 +136,13 @@ The redo list (src/promises.stet, src/pipeline.stet, src/plan.stet and src/cause
   doubt. Each step on it, named or only counted, is on the redo list and reads an output of the one
   before.
 
-The records (src/commands.stet and src/main.stet):
+The records (src/commands.stet, src/project.stet and src/main.stet):
 
 - `record` and `forget` don't lose, change or add the record of any step but the one that's named.
 - `set` changes nothing but wanted values: only in the chosen steps, and only to what was typed for
   that setting.
 - None of the three succeeds without saving, and `status`, `plan` and `show` write to no file.
-- None of the three loads the records until it has taken a lock.
+- The records that a command changes are loaded only after a lock has been taken.
 - Only the two functions that save the records write to the disk, apart from taking the lock.
 
 ### Where the proofs stop

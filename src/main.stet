@@ -12,7 +12,7 @@ import ./project { Project, Refusal, create_here }
 // Only the two functions that save the records may write to the disk.
 claim never uses files except [files.read, create_here, Project.save, io.lock]
 
-// The records are saved only under the lock, by a command that says what it may change.
+// The records are saved only through `Project.change`, by a command that says what it may change.
 claim never uses Project.save except [Project.change]
 claim never uses Project.change except [commands.record, commands.set, commands.forget]
 
