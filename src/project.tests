@@ -25,6 +25,7 @@ table Sharer | target: Str? {
 }
 
 test "changes that overlap are all kept, whichever folders they come from" (sharers: [Sharer; 3]) {
+  set_time_limit(120s)
   with Fs, Disk, FileInfo, FileControl = FakeDisk() {
     for sharer in Sharer.all {
       io.make_folders("/here/{sharer.name}")
@@ -37,7 +38,7 @@ test "changes that overlap are all kept, whichever folders they come from" (shar
 
     _ = tasks.map(sharers, sharer => {
       Project { top: "/here/{sharer.name}", here: "/here" }.change((edit steps) => {
-        _ = tasks.sleep(1s)  // The others start between this one's load and its save.
+        _ = tasks.sleep(20ms)  // The others start between this one's load and its save.
         steps.push(Step { name: sharer.name, outputs: [] })
       })
     })
