@@ -170,6 +170,47 @@ test "in any order, each word of a record means what it was typed as, or the rec
   })
 }
 
+fn stray_message(word: Str) -> Text {
+  advice = "quote a value of several words, or put --in or --out before a file"
+  "{word} follows an option's value: {advice}"
+}
+
+test "the rest of an unquoted command or setting is refused, and isn't taken for files"
+    with scenarios {
+  in_project(() => {
+    write_file("raw.csv", "b\na\n")
+    write_file("clean.csv", "a\nb\n")
+    write_file("clean.py", "print(1)\n")
+    write_file("notes", "to do\n")
+    expect_refusal(
+      "record clean --in raw.csv --out clean.csv --command python clean.py",
+      stray_message("clean.py"),
+    )
+    expect stale("status").starts_with("Nothing is recorded yet.")
+
+    rest = "--in raw.csv --setting year=2026 --in clean.py --out clean.csv"
+    expect stale("record --command 'python clean.py' clean {rest}") == """
+      Recorded clean.
+        in   raw.csv
+        in   clean.py
+        set  year=2026
+        out  clean.csv
+      """
+
+    expect_refusal("record clean -o clean.csv -s title=Sales notes", stray_message("notes"))
+    expect_refusal("record clean --in raw.csv --command=python clean.py", stray_message("clean.py"))
+    expect_refusal("record clean --setting year=2027 region=north", stray_message("region=north"))
+    expect stale("show") == """
+      clean
+         run   python clean.py
+         in    aea8a04c2f29  raw.csv
+         in    cc42155088fc  clean.py
+         set   year=2026
+         out   911169ddaaf1  clean.csv
+      """
+  })
+}
+
 fn expect_untrackable(name: Str) {
   message = "{name} is .stale.json, which changes with every record, so it can't be tracked"
   expect_refusal("record g --out {name}", message)
