@@ -211,6 +211,83 @@ test "the rest of an unquoted command or setting is refused, and isn't taken for
   })
 }
 
+// The ways to type each of a record's options.
+table Option | spellings: [Str; 4] {
+  inputs     | ["--in", "-i", "--in", "-i"]
+  outputs    | ["--out", "-o", "--out", "-o"]
+  setting    | ["--setting k=1", "-s k=1", "--setting=k=1", "-sk=1"]
+  command    | ["--command make", "-c make", "--command=make", "-cmake"]
+}
+
+type Spelling = Int where 0 <= it < 4
+type WordCount = Int where 0 <= it <= 2
+
+// An option, and the bare words that come straight after it.
+data Clause { option: Option, spelling: Spelling, words: WordCount }
+data BareWord { text: Text, follows: Option? }
+
+// Returns a record's command line and its bare words, which are w0, w1 and so on.
+fn typed_record(leading: WordCount, clauses: [Clause]) -> (Text, List<BareWord>) {
+  var line = "record", bare = List<BareWord>()
+  for at in 0..=clauses.size {
+    clause = clauses.get(at - 1)
+    if clause is some(given) { line += " {given.option.spellings[given.spelling]}" }
+    for _ in 0..(clause?.words else leading) {
+      text = "w{bare.size}"
+      line += " {text}"
+      bare.push(BareWord { text, follows: clause?.option })
+    }
+  }
+
+  (line, bare)
+}
+
+test "a word is a file just if it's in an unbroken list, and any other but the name is refused" (
+  leading: WordCount,
+  drawn: [Clause?; 4],
+  is_every_word_a_file: Bool,
+) with scenarios {
+  clauses = drawn.filter_map(clause => clause)
+  (line, bare) = typed_record(leading, clauses)
+  in_project(() => {
+    _ = stale("record w0 --in raw --out clean")
+    for word in bare {
+      if is_every_word_a_file or word.is_listed() { write_file(word.text, "") }
+    }
+
+    if clauses.count(clause => clause.option is :command) > 1 {
+      expect_refusal(line, "--command was given twice (see --help)")
+    } else if bare.is_empty() or bare[0].is_listed() {
+      expect_refusal(line, "put the step's name before --in and --out")
+    } else if bare[1..].first_where(word => not word.is_listed()) is some(stray) {
+      unlisted = "put --in or --out before the names of files"
+      expect_refusal(line, if stray.follows is none { unlisted } else { stray_message(stray.text) })
+    } else {
+      inputs = listed_after(:inputs, clauses, bare) else ["raw"]
+      outputs = listed_after(:outputs, clauses, bare) else ["clean"]
+      if outputs.is_empty() {
+        expect_refusal(line, "say which files w0 wrote, with --out FILE...")
+      } else {
+        _ = stale(line)
+        expect shown_files("in") == inputs and shown_files("out") == outputs
+      }
+    }
+  })
+}
+
+fn BareWord.is_listed(self) -> Bool { @follows is some(:inputs | :outputs) }
+
+// Returns none if the option wasn't given.
+fn listed_after(option: Option, clauses: [Clause], bare: [BareWord]) -> List<Text>? {
+  if not clauses.any(clause => clause.option == option) { return none }
+  bare.filter(word => word.follows == option).map(word => word.text)
+}
+
+fn shown_files(heading: Str) -> List<Text> {
+  rows = stale("show").lines().map(row => row.words().map(word => "{word}"))
+  rows.filter(row => row[0] == heading).map(row => row[2])
+}
+
 fn expect_untrackable(name: Str) {
   message = "{name} is .stale.json, which changes with every record, so it can't be tracked"
   expect_refusal("record g --out {name}", message)
