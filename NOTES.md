@@ -27,6 +27,9 @@
 4. An output that I edited by hand is always flagged before its step is recommended.
 5. When a redone step gives identical results, the doubts that it cast downstream are cleared.
 6. My files are never changed, and my records are never lost or half written.
+7. A word becomes an input or an output only if nothing but other files stands between it and its
+   `--in` or `--out`.
+8. A record that's refused leaves my records exactly as they were.
 
 ## Other rules that a user would notice
 - A step needs at least one output, and its files have to exist when it's recorded. Folders can't
@@ -34,8 +37,9 @@
 - A record is refused if two steps would make the same file, or a step would depend on itself. That
   includes a script that rewrites its input in place.
 - .stale.json can't be an input or an output, by that name or through symbolic links.
-- A step's name comes before `--in` and `--out`. Every bare word after those is a file, even after
-  another option, so quote a `--command` of several words. It and `--step` can be given only once.
+- A record with several words out of place is refused for the first. A `--` doesn't end a list of
+  files, so a name that starts with a dash can follow one.
+- `--command` and `--step` can each be given only once.
 - In a later record, `--in` and `--out` each replace their whole list, while `--setting` changes
   only the setting that it names. To drop a setting, forget the step and record it again.
 - A value from `stale set` stays wanted until the step's record has that value, or it's set again.

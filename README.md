@@ -93,6 +93,11 @@ $ stale plan
 Given some outputs, `status` and `plan` look only at their steps and the steps that those depend on.
 A command that can't do what was asked exits with 2.
 
+In a record, the first bare word is the step's name, and has to come before `--in` and `--out`.
+`--command` and `--setting` each end the list of files before them, and another `--in` or `--out`
+goes on with its list. Any bare word after their value is refused, unless it's the step's name. So
+**quote a command or a value of several words,** as in `--command 'python clean.py'`.
+
 | Label | Meaning |
 |-|-|
 | edited by hand | Its contents aren't what its step was recorded as making. This outranks the rest. |

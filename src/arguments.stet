@@ -1,5 +1,6 @@
 // The command line.
 import cli
+import ./project { Refusal }
 
 // Remembers what produced each generated file, and says what needs redoing.
 pub type Request =
@@ -12,11 +13,8 @@ pub type Request =
   | show(file: List<cli.File>)  // print the inputs and settings that produced each output
   | forget(step: Text)          // drop a step's record, and leave its files alone
 
-pub data Recording {
-  words: List<Word>,
-  settings: List<(Text, Text)>,  // a value that the step ran with
-  command: Text?,                // how you ran the step, as a reminder
-}
+pub data Recording { words: List<Word> }
+  where words.count(word => word is :command(_)) <= 1, "--command was given twice"
 
 type Assignments = List<Text> where it.size > 0
 
@@ -28,50 +26,81 @@ pub data Checking {
   check: Bool,  // exit with 1 unless every output is current
 }
 
-// The first word names the step. After it, each of --in and --out applies to all the names that
-// follow, so that a shell pattern can be used.
+// The first bare word names the step. After it, each of --in and --out applies to all the names up
+// to the next option, so that a shell pattern can be used.
 type Word =
-  | inputs   // the files that follow were read, including the script itself
-  | outputs  // the files that follow were written
+  | inputs                 // the files that follow were read, including the script itself
+  | outputs                // the files that follow were written
+  | setting((Text, Text))  // a value that the step ran with
+  | command(Text)          // how you ran the step, as a reminder
   | name(cli.File)
 
 pub Request is cli.Cli
 Checking is cli.Cli
 Scope is cli.Cli { step as "--step STEP" }
-
-Recording is cli.Cli {
-  settings as "-s --setting NAME=VALUE", command as "-c --command TEXT"
-}
+Recording is cli.Cli
 
 Word is cli.Cli {
-  inputs as "-i --in", outputs as "-o --out", name as "STEP FILE"
+  inputs as "-i --in",
+  outputs as "-o --out",
+  setting as "-s --setting NAME=VALUE",
+  command as "-c --command TEXT",
+  name as "STEP FILE"
 }
 
 // Returns none if no name comes before --in and --out.
 pub fn Recording.step(self) -> Str? {
-  [:name(first), ..] = @words else return none
+  some(:name(first)) =
+    @words.first_where(word => word is :name(_) | :inputs | :outputs) else return none
   first.text()
+}
+
+pub fn Recording.settings(self) -> List<(Text, Text)> {
+  @words.filter_map(word => if word is :setting(pair) { some(pair) } else { none })
+}
+
+pub fn Recording.command(self) -> Str? {
+  some(:command(line)) = @words.first_where(word => word is :command(_)) else return none
+  line
 }
 
 // The paths as they were typed. A list is none if its option wasn't given.
 pub data FileLists { inputs: List<Text>? = none, outputs: List<Text>? = none }
 
-// Returns none if a file's name comes before both --in and --out.
-pub fn Recording.file_lists(self) -> FileLists? {
+// Where a bare word stands, which the last option before it decides.
+type Place = start | in_inputs | in_outputs | after_value
+
+// Refuses the first bare word that's neither the step's name nor in a list.
+pub fn Recording.file_lists(self) -> FileLists {
   require @step() is not none
 
-  var lists = FileLists {}, is_output = false
-  for word in @words[1..] {
-    if word is :inputs | :outputs { is_output = word is :outputs }
-    edit list = if is_output { lists.outputs } else { lists.inputs }
+  step_at = @words.find_where(word => word is :name(_))
+  var inputs = List<Text>(), outputs = List<Text>(), place = Place.start
+  for at, word in @words {
     match word {
-      :inputs | :outputs => if list is none { list = [] }
-      :name(file) => {
-        edit names = list else return none
-        names.push(file.text())
+      :inputs => place = :in_inputs
+      :outputs => place = :in_outputs
+      :setting(_) | :command(_) => place = :after_value
+      :name(_) if step_at == at => {}
+      :name(file) => match place {
+        :in_inputs => inputs.push(file.text())
+        :in_outputs => outputs.push(file.text())
+        :start => fail Refusal { message: "put --in or --out before the names of files" }
+        :after_value => {
+          advice = "quote a value of several words, or put --in or --out before a file"
+          fail Refusal { message: "{file.text()} follows an option's value: {advice}" }
+        }
       }
     }
   }
 
-  lists
+  FileLists {
+    inputs: if @words.any(word => word is :inputs) { inputs } else { none },
+    outputs: if @words.any(word => word is :outputs) { outputs } else { none },
+  }
+}
+
+// cli says that every option in a list of words can be repeated, which --command can't.
+pub fn corrected_help(line: Str) -> Str {
+  if line.contains("-c, --command") { line.trim_suffix(" (can be repeated)") } else { line }
 }

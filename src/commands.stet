@@ -186,15 +186,13 @@ fn observe(project: Project, last: Step, recording: Recording) -> Step {
   claim if succeeds { result.name == last.name }
 
   lists = recording.file_lists()
-    else fail Refusal { message: "put --in or --out before the names of files" }
-
   inputs = chosen_names(project, lists.inputs, last.inputs)
   outputs = chosen_names(project, lists.outputs, last.outputs)
   if outputs.is_empty() {
     fail Refusal { message: "say which files {last.name} wrote, with --out FILE..." }
   }
 
-  command = recording.command.map(line => Command { line, folder: project.working_folder() })
+  command = recording.command().map(line => Command { line, folder: project.working_folder() })
   var step = Step {
     ..last,
     command: command else last.command,
@@ -202,7 +200,7 @@ fn observe(project: Project, last: Step, recording: Recording) -> Step {
     outputs: fingerprinted(project, outputs),
   }
 
-  for name, value in Map.of_pairs(recording.settings) { step.use_setting(name, value) }
+  for name, value in Map.of_pairs(recording.settings()) { step.use_setting(name, value) }
   step
 }
 

@@ -4,7 +4,7 @@ import cli
 import file_details
 import io
 import system
-import ./arguments { Recording, Request }
+import ./arguments { Recording, Request, corrected_help }
 import ./commands
 import ./pipeline { Tangle }
 import ./project { Project, Refusal, create_here }
@@ -48,7 +48,12 @@ fn step_name(recording: Recording) -> Text {
 fn print(text: Str) { io.with_stdout(add => add(text)) }
 
 fn main() -> u8 {
-  request = cli.read<Request>("stale", reject_repeats: true) catch e { return cli.report(e) }
+  request = cli.read<Request>("stale", reject_repeats: true, prints_help: false) catch e {
+    if e.reason is not :help { return cli.report(e) }
+    for line in e.help { Console.print(corrected_help("{line}")) }
+    return 0
+  }
+
   run(request) catch e {
     message = match e {
       Refusal(refusal) => copy refusal.message

@@ -249,6 +249,8 @@ test "a word is a file just if it's in an unbroken list, and any other but the n
 ) with scenarios {
   clauses = drawn.filter_map(clause => clause)
   (line, bare) = typed_record(leading, clauses)
+  first = clauses.first_where(clause => clause.words > 0 or clause.option is :inputs | :outputs)
+  is_named = leading > 0 or first?.option is some(:setting | :command)
   in_project(() => {
     _ = stale("record w0 --in raw --out clean")
     for word in bare {
@@ -257,7 +259,7 @@ test "a word is a file just if it's in an unbroken list, and any other but the n
 
     if clauses.count(clause => clause.option is :command) > 1 {
       expect_refusal(line, "--command was given twice (see --help)")
-    } else if bare.is_empty() or bare[0].is_listed() {
+    } else if not is_named {
       expect_refusal(line, "put the step's name before --in and --out")
     } else if bare[1..].first_where(word => not word.is_listed()) is some(stray) {
       unlisted = "put --in or --out before the names of files"
@@ -559,6 +561,14 @@ test "a second --step or --command is refused, and doesn't replace the first" wi
       "--step was given twice (see --help)",
     )
     expect_refusal("record cleaning -c one -c two", "--command was given twice (see --help)")
+  })
+}
+
+test "the help says that a setting can be repeated, but not a command" with scenarios {
+  in_project(() => {
+    help = stale("record --help")
+    expect help.contains("a value that the step ran with (can be repeated)\n")
+    expect help.contains("how you ran the step, as a reminder\n")
   })
 }
 
