@@ -114,6 +114,13 @@ and forget to record it, its new results look like hand edits.
 
 These hold for any records and any fingerprints.
 
+A record's command line, once it's been split into options and bare words (src/arguments.stet):
+
+- The list of inputs that's read from it is exactly the words that follow an `--in` with nothing but
+  other files between, in order. The same goes for outputs and `--out`.
+- Given a step's name, reading those lists is refused exactly when some other bare word is in
+  neither of them.
+
 The labels (src/promises.stet):
 
 - An output is current only if it, its step's inputs and its step's settings are all as recorded,
@@ -147,16 +154,19 @@ The records (src/commands.stet, src/project.stet and src/main.stet):
 - `set` changes nothing but wanted values: only in the chosen steps, and only to what was typed for
   that setting.
 - None of the three succeeds without saving, and `status`, `plan` and `show` write to no file.
+- A record that's refused never begins to save. Nor does one that fails in any other way, except in
+  the save itself or in printing afterwards.
 - The records that a command changes are loaded only after a lock has been taken.
 - Only the two functions that save the records write to the disk, apart from taking the lock.
 
 ### Where the proofs stop
 
-They begin at the records as they were loaded, the fingerprints that were taken and the links that
-were followed. They end at the labels, lists and causes before those are put into words, and at the
-records as they're handed over to be saved. A rule about an answer holds if the command gets that
-far, so the proofs don't rule out a refusal or a crash. If a file is changed while a command runs,
-between the reads of two of its names, a cause may name the wrong kind of change.
+They begin at the command line as it was split, the records as they were loaded, the fingerprints
+that were taken and the links that were followed. They end at the labels, lists and causes before
+those are put into words, and at the records as they're handed over to be saved. A rule about an
+answer holds if the command gets that far, so the proofs don't rule out a refusal or a crash. If a
+file is changed while a command runs, between the reads of two of its names, a cause may name the
+wrong kind of change.
 
 ### Only tested
 
@@ -168,7 +178,8 @@ between the reads of two of its names, a cause may name the wrong kind of change
 - That a sound record is accepted.
 - That the records are loaded as they were saved, and are never lost or half written. That includes
   taking the right lock, and holding it until the save.
-- Reading the command line.
+- The rest of reading the command line: splitting it, finding the step's name, settings and command,
+  and which word a refusal names.
 - The printed text and the exit codes, including the warning from `record`, and that the plan's
   `stale record` works as it's printed.
 

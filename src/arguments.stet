@@ -70,13 +70,47 @@ pub data FileLists { inputs: List<Text>? = none, outputs: List<Text>? = none }
 // Where a bare word stands, which the last option before it decides.
 type Place = start | in_inputs | in_outputs | after_value
 
+// The nearest option before this position, so only bare words stand between the two.
+spec fn option_before(words: [Word], at: Int) -> Word? {
+  word = try words.get(at - 1)
+  if word is :name(_) { option_before(words, at - 1) } else { word }
+}
+
+// The bare words before `end` whose nearest option is this one.
+spec fn listed(words: [Word], option: Word, end: Int) -> [Text] {
+  word = words.get(end - 1) else return []
+  earlier = listed(words, option, end - 1)
+  if word is :name(file) and option_before(words, end - 1) == option {
+    earlier + [file.text()]
+  } else {
+    earlier
+  }
+}
+
+// A bare word that's neither the first, which names the step, nor in a list.
+spec fn is_stray(words: [Word], at: Int) -> Bool {
+  words.get(at) is some(:name(_))
+    and (any earlier in 0..at { words[earlier] is :name(_) })
+    and option_before(words, at) is not some(:inputs | :outputs)
+}
+
 // Refuses the first bare word that's neither the step's name nor in a list.
 pub fn Recording.file_lists(self) -> FileLists {
   require @step() is not none
+  claim fails == any at in 0..@words.size { is_stray(@words, at) }
+  claim if succeeds {
+    (result.inputs else []) == listed(@words, :inputs, @words.size)
+      and (result.outputs else []) == listed(@words, :outputs, @words.size)
+  }
 
   step_at = @words.find_where(word => word is :name(_))
   var inputs = List<Text>(), outputs = List<Text>(), place = Place.start
   for at, word in @words {
+    invariant (place is :in_inputs) == (option_before(@words, at) is some(:inputs))
+    invariant (place is :in_outputs) == (option_before(@words, at) is some(:outputs))
+    invariant inputs == listed(@words, :inputs, at) and outputs == listed(@words, :outputs, at)
+    invariant every done in 0..at { not is_stray(@words, done) }
+
     match word {
       :inputs => place = :in_inputs
       :outputs => place = :in_outputs

@@ -26,6 +26,7 @@ pub fn record(name: Str, recording: Recording) -> Text {
   }
 
   claim if succeeds { Project.save returned _ }
+  claim if fails { Project.save never called or Project.save failed _ }
 
   project = Project.find()
   var printed = ""

@@ -17,6 +17,9 @@ claim never uses Project.save except [Project.change]
 claim never uses Project.change except [commands.record, commands.set, commands.forget]
 
 fn run(request: Request) -> u8 {
+  // A command that's refused leaves the records exactly as they were.
+  claim if fails Refusal or fails Tangle { Project.save never called }
+
   match request {
     :init => print(commands.init())
     :record(recording) => print(commands.record(step_name(recording), recording))
