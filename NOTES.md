@@ -1,23 +1,7 @@
 # Notes
 
 ## Open questions about the spec
-- **Does a hand edit alone put its step on the redo list?** We say no, since redoing the step would
-  only destroy the edit. The file stays flagged, and steps that read the unedited version are stale.
-- **How does a setting come to be out of date,** when scripts are run by hand? We have the analyst
-  say so, with `stale set`. Settings that live in a file are tracked by making that file an input.
-- **Does "every step appears once" include the current ones?** We list only the steps that need
-  redoing, or may.
-- **Should `record` ask before it takes an output that's labeled as edited by hand?** It can't tell
-  an edit from a new run, so we take the analyst's word. If she records a stale step without running
-  it, its hand edits become its results, and there's no warning if an input had changed too.
-- **Is a hard link to an output the same file?** We say no, as many programs break the link when they
-  save. So what's made from it can be current while the output is stale, as with an unrecorded copy.
-- **May a step's output be a symbolic link to its input, or to another output?** We count the two as
-  one file, and refuse the record. If such a link is made later, `status`, `plan` and `show` stop
-  until it's undone or the step's record is mended. The other way is to track the link itself.
-- **Should one unreadable file stop the whole report?** We stop, as no label fits it. A name whose
-  links can't be followed, as in a loop, stops even a command about other steps, apart from `set`
-  and `forget`. The other way is a fifth label.
+None.
 
 ## Rules that must always hold
 1. An output is never called current if it, an input or a setting differs from the record, or if it
@@ -32,6 +16,18 @@
 8. A record that's refused leaves my records exactly as they were.
 
 ## Other rules that a user would notice
+- A hand edit alone doesn't put its step on the redo list, since redoing the step would only destroy
+  the edit. The file stays flagged, and steps that read the unedited version are stale.
+- A setting is out of date only when the analyst says so, with `stale set`. Settings that live in a
+  file are tracked by making that file an input.
+- The redo list has only the steps that need redoing, or may, and not the current ones.
+- `record` doesn't ask before it takes an output that's labeled as edited by hand, since it can't
+  tell an edit from a new run.
+- A hard link to an output is a separate file, so what's made from it can be current while the
+  output is stale.
+- A record is refused if an output is a symbolic link to the step's input, or to another output. If
+  such a link is made later, `status`, `plan` and `show` stop until it's undone or the step's record
+  is mended.
 - A step needs at least one output, and its files have to exist when it's recorded. Folders can't
   be tracked, so list their files. A new file that matches an earlier pattern isn't noticed.
 - A record is refused if two steps would make the same file, or a step would depend on itself. That
@@ -44,12 +40,16 @@
   only the setting that it names. To drop a setting, forget the step and record it again.
 - A value from `stale set` stays wanted until the step's record has that value, or it's set again.
   It applies only to the steps that were recorded with that setting by then. While no other value is
-  wanted, a record may give any.
+  wanted, a record may give any. A `set` to the value that's already recorded leaves nothing wanted.
+- If `record` can't print, as when standard output is full, it exits with 2 though its record was
+  saved.
 - A missing source makes its readers stale. A missing output makes its readers possibly stale, if
   they read what its step last made, and leaves that step's other outputs as they were.
 - What was made from a hand-edited file is current, unless that file's step is on the redo list.
 - A record warns if an output changed and no input or setting did, but it still takes the new result.
-- A file that's there but can't be read, or that changes while it's read, stops the command.
+- A file that's there but can't be read, or that changes while it's read, stops the command. A name
+  whose links can't be followed, as in a loop, stops even a command about other steps, apart from
+  `set` and `forget`.
 - Files and folders are printed as paths from the project's top. Those outside it are absolute.
 - The plan's `cd` and `stale record` can be typed just as they're printed. They spell a character that
   can't be shown as `$'\t'` or the like, which bash and zsh read, though some older shells don't.
@@ -57,7 +57,7 @@
 - Symbolic links in a recorded name are followed afresh by each command. But a link that comes before
   a `..`, or that led to the working folder, is followed once, and its target is what's recorded.
 - Folders that share .stale.json through a symbolic link take turns to change it. Each reads the
-  recorded names from its own top.
+  recorded names from its own top. A hard link to .stale.json becomes a mere copy at the next save.
 - A printed chain names its first step and its last five, and counts the rest. Where a step has
   several causes, chains follow the first, and the step's own entry lists them all.
 - A project inside another's folder is a separate project.

@@ -108,6 +108,17 @@ goes on with its list. Any bare word after their value is refused, unless it's t
 `record` takes your word that the step has just run, on the files as they are now. If you run a step
 and forget to record it, its new results look like hand edits.
 
+## Limits
+
+- An unquoted command can't always be refused. It may itself go on with `-i` or `-o`, and nothing can
+  tell that from your own options, so `--command sort -o sorted.txt raw.txt` records both files as
+  outputs. And if the step hasn't been named yet, the command's second word is taken for its name.
+- Recording a step without running it takes its hand edits as results. There's no warning if an
+  input or setting also changed, or was added or dropped.
+- A hard link to an output is a separate file, like a copy.
+- A file that can't be read stops the report, as does an output that has become a symbolic link to
+  its input or to another output.
+
 ## What's proved, and what's only tested
 
 ### Proved
