@@ -33,8 +33,9 @@ None.
 - A record is refused if two steps would make the same file, or a step would depend on itself. That
   includes a script that rewrites its input in place.
 - .stale.json can't be an input or an output, by that name or through symbolic links.
-- A record with several words out of place is refused for the first. A `--` doesn't end a list of
-  files, so a name that starts with a dash can follow one.
+- A record with several words out of place is refused for the first. But an unknown or repeated
+  option, an empty word or a lone `-` is reported ahead of those, even in an unquoted command.
+- A `--` doesn't end a list of files, so a name that starts with a dash can follow one.
 - `--command` and `--step` can each be given only once.
 - In a later record, `--in` and `--out` each replace their whole list, while `--setting` changes
   only the setting that it names. To drop a setting, forget the step and record it again.

@@ -110,9 +110,9 @@ and forget to record it, its new results look like hand edits.
 
 ## Limits
 
-- An unquoted command can't always be refused. It may itself go on with `-i` or `-o`, and nothing can
-  tell that from your own options, so `--command sort -o sorted.txt raw.txt` records both files as
-  outputs. And if the step hasn't been named yet, the command's second word is taken for its name.
+- An unquoted command can't always be refused. It may itself go on with `-i` or `-o`, and nothing
+  can tell that from your own options, so `--command sort -o sorted.txt raw.txt` records both files
+  as outputs. If the step hasn't been named yet, the command's second word is taken for its name.
 - Recording a step without running it takes its hand edits as results. There's no warning if an
   input or setting also changed, or was added or dropped.
 - A hard link to an output is a separate file, like a copy.
@@ -165,8 +165,7 @@ The records (src/commands.stet, src/project.stet and src/main.stet):
 - `set` changes nothing but wanted values: only in the chosen steps, and only to what was typed for
   that setting.
 - None of the three succeeds without saving, and `status`, `plan` and `show` write to no file.
-- A record that's refused never begins to save. Nor does one that fails in any other way, except in
-  the save itself or in printing afterwards.
+- A record that's refused never begins to save. Nor does one whose files can't be read.
 - The records that a command changes are loaded only after a lock has been taken.
 - Only the two functions that save the records write to the disk, apart from taking the lock.
 
