@@ -1,7 +1,13 @@
 # Notes
 
 ## Open questions about the spec
-None.
+- Should a new match that another step may remake also get a "may change" row in the plan? For now
+  it has one cause, "is new", just as a changed input has only its change. Its maker still comes
+  first, and casts doubt through it once it's been read.
+- Should `**` reach another step's output that's behind a symbolic link to a folder? For now it
+  doesn't, as for any other file. Any other part of a pattern goes through such a link.
+- Should `*.csv` match a file called `.csv`, where the `*` would stand for nothing? For now it
+  doesn't, as in a shell: a name that starts with a dot needs a part that starts with one.
 
 ## Rules that must always hold
 1. An output is never called current if it, an input or a setting differs from the record, or if it
@@ -14,6 +20,7 @@ None.
 7. A word becomes an input or an output only if nothing but other files stands between it and its
    `--in` or `--out`.
 8. A record that's refused leaves my records exactly as they were.
+9. An output is never current while one of its step's patterns has a match that the step didn't read.
 
 ## Other rules that a user would notice
 - A hand edit alone doesn't put its step on the redo list, since redoing the step would only destroy
@@ -29,7 +36,18 @@ None.
   such a link is made later, `status`, `plan` and `show` stop until it's undone or the step's record
   is mended.
 - A step needs at least one output, and its files have to exist when it's recorded. Folders can't
-  be tracked, so list their files. A new file that matches an earlier pattern isn't noticed.
+  be tracked, so list their files or give a pattern.
+- A pattern's `.` parts and its doubled or final slashes are dropped, as in a file's name. Patterns
+  are distinct if they differ after that, from the project's top.
+- A match has the name by which its pattern reached it, and is new unless the step read that name.
+  So a new link to a file that the step already read is a new match.
+- A pipe, a device, a loop of links or a broken link is no match, unless the link leads to another
+  step's deleted output.
+- A file that's both listed and matched counts as listed. It outlasts `--no-match`, and has to exist.
+- Each pattern that's typed needs a match, even if the step already had that pattern. A file that's
+  also listed, or that another pattern matches too, will do.
+- `record`, `status`, `plan` and `show` search for every step's patterns, since any match may be a
+  link to an output. So a folder that can't be searched stops even a command about other steps.
 - A record is refused if two steps would make the same file, or a step would depend on itself. That
   includes a script that rewrites its input in place.
 - .stale.json can't be an input or an output, by that name or through symbolic links.
