@@ -1,9 +1,10 @@
 // Patterns for the names of a step's inputs, such as raw/*.csv.
 import glob
+import system
 
 // `folder` is literal, whatever is in its name. It's named as a file is, and is empty for the
 // project's top. `parts` are what's between the slashes, from the first that has a wildcard.
-pub data Pattern { folder: Text, parts: List<Text> }
+pub data Pattern { folder: Text, parts: List<Text> } where parts.size > 0
 
 // As a whole part, this stands for any number of folders.
 pub const any_folders = "**"
@@ -38,4 +39,14 @@ pub fn fitting(part: Str, names: [Text]) -> List<Text> {
   names.filter(name => {
     (part.starts_with(".") or not name.starts_with(".")) and glob.matches_wildcard(escaped, name)
   })
+}
+
+// A file, by the name that the records would use, and a pattern that it fits.
+pub data Match { file: Text, pattern: Pattern }
+
+// Keeps the first match of each file, sorted by the bytes of their names.
+pub fn by_file(matches: [Match]) -> List<Match> {
+  var sorted = matches.sorted_by(found => system.raw_name_bytes(found.file))
+  sorted.dedup_by(found => found.file)
+  sorted
 }

@@ -60,3 +60,13 @@ test "a name fits just if the slow rule says so" (
   is_hidden = name.first() is some(:dot) and part.first() is not some(:dot)
   expect fits(spelled(part), spelled(name)) == (fits_slowly(part, name) and not is_hidden)
 }
+
+test "matches are sorted by their bytes, and each file keeps its first pattern" {
+  latin = system.decode_file_name([0xb5])  // Its escape would sort after é, but its byte doesn't.
+  first = Pattern.parse("**")
+  names: List<Text> = ["é", "a/b", latin, "a.b", "B"]
+  matches = names.map(file => Match { file, pattern: first })
+    + names.map(file => Match { file, pattern: Pattern.parse("**/*") })
+  expect by_file(matches).map(found => found.file) == ["B", "a.b", "a/b", latin, "é"]
+  expect by_file(matches).all(found => found.pattern == first)
+}

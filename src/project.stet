@@ -1,4 +1,6 @@
 // The project's folder: the names and contents of its files, and the file that holds its records.
+part search
+
 import codec
 import cores
 import file_details
@@ -6,6 +8,7 @@ import io
 import json { Json }
 import sha256
 import system
+import ./patterns { Match, Pattern, any_folders, fitting, has_wildcard }
 import ./steps { Fingerprint, Links, Snapshot, Step }
 
 pub const records_name = ".stale.json"
@@ -68,10 +71,17 @@ pub fn Project.name_of(self, typed: Str) -> Text {
     at = if part == ".." { parent(resolved(at)) } else { join(at, part) }
 
     // The project itself may be reached through a link, as it often is in $PWD.
-    if not at.starts_with(join(@top, "")) and resolved(at) == @top { at = @top }
+    if not @holds(at) and resolved(at) == @top { at = @top }
   }
 
   @from_top(at)
+}
+
+// Returns a pattern that was typed in the working folder, as the records keep it.
+pub fn Project.pattern_of(self, typed: Str) -> Pattern {
+  pattern = Pattern.parse(typed) catch flaw { fail Refusal { message: "{typed} {flaw.words}" } }
+  folder = @name_of(pattern.folder)
+  Pattern { ..pattern, folder: if folder == @top { "" } else { folder } }
 }
 
 // Finds where these names lead now.
@@ -137,6 +147,8 @@ fn fingerprint(at: Path) -> Fingerprint? {
   file.fail_if_changed(() => file.read_with(chunk => hash.add(chunk)))
   codec.hex(hash.digest())
 }
+
+fn Project.holds(self, absolute: Str) -> Bool { absolute.starts_with(join(@top, "")) }
 
 fn Project.from_top(self, absolute: Str) -> Text {
   absolute.strip_prefix(join(@top, "")) else absolute

@@ -47,3 +47,67 @@ test "changes that overlap are all kept, whichever folders they come from" (shar
     expect kept.sorted() == sharers.map(sharer => Text(sharer.name)).sorted()
   }
 }
+
+// Returns the files that a pattern matches for a step with these outputs, if it's typed in `here`.
+// The project is /here. Each word of `tree` is a file, or a link that's written as NAME>TARGET.
+fn matched(typed: Str, tree: Str, outputs: Str = "", here: Str = "/here") -> Text {
+  project = Project { top: "/here", here }
+  with Fs, Disk, FileInfo, FileControl = FakeDisk() {
+    for word in tree.words() {
+      (name, target) = word.cut('>')
+      at = project.absolute(name)
+      io.make_folders(path(parent(at)))
+      match target {
+        none => io.save(path(at), "")
+        some(other) => file_details.make_symlink(path(other), path(at))
+      }
+    }
+
+    var search = Search(project)
+    found = search.matches([project.pattern_of(typed)], outputs.words().map(name => Text(name)))
+    found.map(each => each.file).sorted().join(" ")
+  }
+}
+
+test "a wildcard stays within a name, and ** is any number of folders" {
+  tree = "a.md b/c.md b/d/e.md b/d/f.txt b/.g.md b/.h/i.md"
+  expect matched("*", tree) == "a.md"
+  expect matched("*/*.md", tree) == "b/c.md"
+  expect matched("b**/*", tree) == "b/c.md"
+  expect matched("?/d/e.md", tree) == "b/d/e.md"
+  expect matched(each("**/*.md", "**/**/**/*.md"), tree) == "a.md b/c.md b/d/e.md"
+  expect matched("b/**", tree) == "b/c.md b/d/e.md b/d/f.txt"
+  expect matched("**/.*", tree) == "b/.g.md"
+  expect matched("**/.h/*", tree) == "b/.h/i.md"
+}
+
+test "a folder that's missing, or is a file, has no matches" {
+  expect matched(each("gone/*", "a/*", "a/**", "a/b/*", "a/**/b", "?/**"), "a") == ""
+}
+
+test "links to files match, and every part but ** enters links to folders" {
+  tree = "raw/a raw/b>a raw/broken>gone raw/loop>loop raw/odd>gone/../a raw/up>.. via>raw"
+  expect matched("**", tree) == "raw/a raw/b"
+  expect matched("via/**", tree) == "via/a via/b"
+  expect matched("*/a", tree) == "raw/a via/a"
+}
+
+test "a step's outputs and the records never match, even through links" {
+  tree = ".stale.json .other a out records>.stale.json latest>out via>."
+  output = each("out", "latest", "via/out")
+  expect matched("*", tree, output) == "a"
+  expect matched("via/*", tree, output) == "via/a"
+  expect matched(".*", tree, output) == ".other"
+}
+
+test "a pattern is read from the working folder, whose name is literal" {
+  tree = "a*/x ab/x top /data/x"
+  expect matched("*", tree, here: "/here/a*") == "a*/x"
+  expect matched("../*", tree, here: "/here/a*") == "top"
+  expect matched("../a*/*", tree, here: "/here/a*") == "a*/x ab/x"
+  expect matched("../data/*", tree) == "/data/x"
+}
+
+test "a match that's reached from outside the project is named from its top" {
+  expect matched(each("/h*/a", "/short*/a", "/shortcut/?"), "a /shortcut>here") == "a"
+}
