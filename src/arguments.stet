@@ -14,7 +14,9 @@ pub type Request =
   | forget(step: Text)          // drop a step's record, and leave its files alone
 
 pub data Recording { words: List<Word> }
-  where words.count(word => word is :command(_)) <= 1, "--command was given twice"
+  where words.count(word => word is :command(_)) <= 1, "--command was given twice",
+    not (words.any(word => word is :pattern(_)) and words.any(word => word is :no_patterns)),
+    "--match and --no-match can't both be given"
 
 type Assignments = List<Text> where it.size > 0
 
@@ -30,6 +32,8 @@ pub data Checking {
 // to the next option, so that a shell pattern can be used.
 type Word =
   | inputs                 // the files that follow were read, including the script itself
+  | pattern(Text)          // every file that fits was read; quote it, as in 'raw/*.csv'
+  | no_patterns            // drop the step's patterns, and their matches
   | outputs                // the files that follow were written
   | setting((Text, Text))  // a value that the step ran with
   | command(Text)          // how you ran the step, as a reminder
@@ -42,6 +46,8 @@ Recording is cli.Cli
 
 Word is cli.Cli {
   inputs as "-i --in",
+  pattern as "--match PATTERN",
+  no_patterns as "--no-match",
   outputs as "-o --out",
   setting as "-s --setting NAME=VALUE",
   command as "-c --command TEXT",
@@ -64,11 +70,17 @@ pub fn Recording.command(self) -> Str? {
   line
 }
 
+// The patterns as they were typed. Returns none if neither --match nor --no-match was given.
+pub fn Recording.patterns(self) -> List<Text>? {
+  if not @words.any(word => word is :pattern(_) | :no_patterns) { return none }
+  @words.filter_map(word => if word is :pattern(typed) { some(typed) } else { none })
+}
+
 // The paths as they were typed. A list is none if its option wasn't given.
 pub data FileLists { inputs: List<Text>? = none, outputs: List<Text>? = none }
 
 // Where a bare word stands, which the last option before it decides.
-type Place = start | in_inputs | in_outputs | after_value
+type Place = start | in_inputs | in_outputs | after_value | after_no_match
 
 // The nearest option before this position, so only bare words stand between the two.
 spec fn option_before(words: [Word], at: Int) -> Word? {
@@ -114,7 +126,8 @@ pub fn Recording.file_lists(self) -> FileLists {
     match word {
       :inputs => place = :in_inputs
       :outputs => place = :in_outputs
-      :setting(_) | :command(_) => place = :after_value
+      :setting(_) | :command(_) | :pattern(_) => place = :after_value
+      :no_patterns => place = :after_no_match
       :name(_) if step_at == at => {}
       :name(file) => match place {
         :in_inputs => inputs.push(file.text())
@@ -123,6 +136,10 @@ pub fn Recording.file_lists(self) -> FileLists {
         :after_value => {
           advice = "quote a value of several words, or put --in or --out before a file"
           fail Refusal { message: "{file.text()} follows an option's value: {advice}" }
+        }
+        :after_no_match => {
+          advice = "put --in or --out before a file"
+          fail Refusal { message: "{file.text()} follows --no-match: {advice}" }
         }
       }
     }

@@ -1,9 +1,11 @@
 // What each command does. Each returns the text to print.
 import cli
+import io
 import ./arguments { Recording }
 import ./assessment { Assessment }
+import ./patterns { Match, Pattern, by_file }
 import ./pipeline { Pipeline, is_part_of }
-import ./project { Project, Refusal, create_here, records_name }
+import ./project { Project, Refusal, Search, create_here, records_name }
 import ./report
 import ./steps { Command, File, Setting, Step, file_names, is_same_run }
 
@@ -187,17 +189,27 @@ fn observe(project: Project, last: Step, recording: Recording) -> Step {
   claim if succeeds { result.name == last.name }
 
   lists = recording.file_lists()
-  inputs = chosen_names(project, lists.inputs, last.inputs)
+  typed_patterns = recording.patterns()
+  patterns = chosen_patterns(project, typed_patterns, last.patterns)
+  listed = chosen_names(project, lists.inputs, last.listed_inputs())
   outputs = chosen_names(project, lists.outputs, last.outputs)
   if outputs.is_empty() {
     fail Refusal { message: "say which files {last.name} wrote, with --out FILE..." }
   }
 
+  var search = Search(project)
+  matches = search.matches(patterns, outputs)
+  if typed_patterns is not none { refuse_unmatched(patterns, matches) }
+  already = Set.of(listed)
+  matched = by_file(matches).map(found => found.file).filter(name => not already.has(name))
+
   command = recording.command().map(line => Command { line, folder: project.working_folder() })
   var step = Step {
     ..last,
     command: command else last.command,
-    inputs: fingerprinted(project, inputs),
+    patterns,
+    inputs: fingerprinted_inputs(project, listed + matched),
+    matched: matched.size,
     outputs: fingerprinted(project, outputs),
   }
 
@@ -208,6 +220,24 @@ fn observe(project: Project, last: Step, recording: Recording) -> Step {
 fn chosen_names(project: Project, typed: List<Text>?, last: [File]) -> List<Text> {
   paths = typed else return last.map(file => file.name)
   Set.of(paths.map(path => project.name_of(path))).keys()
+}
+
+fn chosen_patterns(project: Project, typed: List<Text>?, last: [Pattern]) -> List<Pattern> {
+  texts = typed else return last
+  Set.of(texts.map(text => project.pattern_of(text))).keys()
+}
+
+fn refuse_unmatched(patterns: [Pattern], matches: [Match]) {
+  fruitful = Set.of(matches.map(found => found.pattern))
+  pattern = patterns.first_where(each => not fruitful.has(each)) else return
+  fail Refusal { message: "{pattern.text()} matches nothing" }
+}
+
+fn fingerprinted_inputs(project: Project, names: [Text]) -> List<File> {
+  fingerprinted(project, names) catch io.Error(error) {
+    if error.reason is not :is_folder { fail error }
+    fail Refusal { message: "{error.unquoted()}. To track its files, give --match a pattern" }
+  }
 }
 
 fn fingerprinted(project: Project, names: [Text]) -> List<File> {

@@ -114,7 +114,12 @@ test "a record that makes no sense is refused, and changes nothing" with scenari
     expect_refusal("record b -i raw", "say which files b wrote, with --out FILE...")
     expect_refusal("record b raw -o chart", "put --in or --out before the names of files")
     expect_refusal("record b -i nothing -o chart", "nothing doesn't exist")
-    expect_refusal("record b -i . -o chart", "/here: it's a folder")
+    expect_refusal(
+      "record b -i . -o chart",
+      "/here: it's a folder. To track its files, give --match a pattern",
+    )
+    expect_refusal("record b -o .", "/here: it's a folder")
+    expect_refusal("record b -i 'ra?' -o chart", "ra? doesn't exist")
     expect_refusal(
       "record b -i .stale.json -o chart",
       ".stale.json changes with every record, so it can't be tracked",
@@ -217,6 +222,8 @@ table Option | spellings: [Str; 4] {
   outputs    | ["--out", "-o", "--out", "-o"]
   setting    | ["--setting k=1", "-s k=1", "--setting=k=1", "-sk=1"]
   command    | ["--command make", "-c make", "--command=make", "-cmake"]
+  pattern    | ["--match 'styl?'", "--match 'st*'", "'--match=styl?'", "'--match=st*'"]
+  no_match   | ["--no-match", "--no-match", "--no-match", "--no-match"]
 }
 
 type Spelling = Int where 0 <= it < 4
@@ -250,7 +257,8 @@ test "a word is a file just if it's in an unbroken list, and any other but the n
   clauses = drawn.filter_map(clause => clause)
   (line, bare) = typed_record(leading, clauses)
   first = clauses.first_where(clause => clause.words > 0 or clause.option is :inputs | :outputs)
-  is_named = leading > 0 or first?.option is some(:setting | :command)
+  is_named = leading > 0 or first?.option is some(:setting | :command | :pattern | :no_match)
+  has_pattern = clauses.any(clause => clause.option is :pattern)
   in_project(() => {
     _ = stale("record w0 --in raw --out clean")
     for word in bare {
@@ -259,13 +267,19 @@ test "a word is a file just if it's in an unbroken list, and any other but the n
 
     if clauses.count(clause => clause.option is :command) > 1 {
       expect_refusal(line, "--command was given twice (see --help)")
+    } else if has_pattern and clauses.any(clause => clause.option is :no_match) {
+      expect_refusal(line, "--match and --no-match can't both be given (see --help)")
     } else if not is_named {
       expect_refusal(line, "put the step's name before --in and --out")
     } else if bare[1..].first_where(word => not word.is_listed()) is some(stray) {
-      unlisted = "put --in or --out before the names of files"
-      expect_refusal(line, if stray.follows is none { unlisted } else { stray_message(stray.text) })
+      expect_refusal(line, match stray.follows {
+        none => "put --in or --out before the names of files"
+        some(:no_match) => "{stray.text} follows --no-match: put --in or --out before a file"
+        some(_) => stray_message(stray.text)
+      })
     } else {
-      inputs = listed_after(:inputs, clauses, bare) else ["raw"]
+      var inputs = listed_after(:inputs, clauses, bare) else ["raw"]
+      if has_pattern { inputs.push("style") }
       outputs = listed_after(:outputs, clauses, bare) else ["clean"]
       if outputs.is_empty() {
         expect_refusal(line, "say which files w0 wrote, with --out FILE...")
@@ -285,8 +299,8 @@ fn listed_after(option: Option, clauses: [Clause], bare: [BareWord]) -> List<Tex
   bare.filter(word => word.follows == option).map(word => word.text)
 }
 
-fn shown_files(heading: Str) -> List<Text> {
-  rows = stale("show").lines().map(row => row.words().map(word => "{word}"))
+fn shown_files(heading: Str, output: Str = "") -> List<Text> {
+  rows = stale("show {output}").lines().map(row => row.words().map(word => "{word}"))
   rows.filter(row => row[0] == heading).map(row => row[2])
 }
 
@@ -618,6 +632,108 @@ test "a forgotten step's outputs become sources" with scenarios {
 test "an empty project says how to begin" with scenarios {
   in_project(() => {
     expect stale(each("status", "plan", "show")).starts_with("Nothing is recorded yet.")
+  })
+}
+
+// Runs a test once merge has read raw/*.csv, which is only raw/jan.csv, and chart its output.
+fn in_monthly(scene: fn()) {
+  in_project(() => {
+    remove_file("raw")
+    for name in "merge.py all.csv chart.txt url.txt".words() { write_file(name, "1") }
+    for name in "jan.csv .lock.csv notes.txt old/dec.csv".words() { write_file("raw/{name}", "2") }
+    _ = stale("record merge --in merge.py raw/jan.csv --out all.csv")
+    _ = stale("record chart --in all.csv --out chart.txt")
+    expect stale("record merge --in merge.py --match 'raw/*.csv'") == """
+      Recorded merge.
+        match  raw/*.csv
+        in     merge.py     identical
+        in     raw/jan.csv  identical
+        out    all.csv      identical
+      No change for: chart
+      """
+    scene()
+  })
+}
+
+test "matches follow the listed files, sorted, and each name appears once" with scenarios {
+  in_project(() => {
+    for name in ["a.md", "ab.md"] { write_file(name, "") }
+    for name in "z.txt b.md deep/c.txt .cache/d.md index.txt".words() {
+      write_file("docs/{name}", "")
+    }
+
+    patterns = "--match 'docs/**' --match '**/?.md' --match '/here/./docs//**'"
+    expect stale("record index --in docs/z.txt {patterns} --out docs/index.txt") == """
+      Recorded index.
+        match  docs/**
+        match  **/?.md
+        in     docs/z.txt
+        in     a.md
+        in     docs/b.md
+        in     docs/deep/c.txt
+        out    docs/index.txt
+      """
+    _ = stale("record index --no-match")
+    expect shown_files("in") == ["docs/z.txt"] and not stale("show").contains("match")
+  })
+}
+
+test "a later record matches its patterns afresh, even if nothing matches now" with scenarios {
+  in_monthly(() => {
+    write_file("raw/feb.csv", "feb")
+    expect stale("record merge") == """
+      Recorded merge.
+        match  raw/*.csv
+        in     merge.py     identical
+        in     raw/feb.csv  added
+        in     raw/jan.csv  identical
+        out    all.csv      identical
+      No change for: chart
+      """
+    for month in ["jan", "feb"] { remove_file("raw/{month}.csv") }
+    expect_refusal("record merge --match 'raw/*.csv'", "raw/*.csv matches nothing")
+    expect stale("record merge") == """
+      Recorded merge.
+        match  raw/*.csv
+        in     merge.py     identical
+        in     raw/feb.csv  no longer listed
+        in     raw/jan.csv  no longer listed
+        out    all.csv      identical
+      No change for: chart
+      """
+  })
+}
+
+test "--in replaces only the listed files, and --match all the patterns" with scenarios {
+  in_monthly(() => {
+    _ = stale("record merge --in url.txt")
+    expect shown_files("in", "all.csv") == ["url.txt", "raw/jan.csv"]
+    _ = stale("record merge --match 'raw/old/*' --match 'raw/*.txt' -c make")
+    expect stale("show all.csv") == """
+      merge
+         run   make
+         match raw/old/*
+         match raw/*.txt
+         in    6b86b273ff34  url.txt
+         in    d4735e3a265e  raw/notes.txt
+         in    d4735e3a265e  raw/old/dec.csv
+         out   6b86b273ff34  all.csv
+      """
+  })
+}
+
+test "a pattern that makes no sense is refused" with scenarios {
+  in_monthly(() => {
+    expect_refusal(
+      "record merge --match raw/jan.csv",
+      "raw/jan.csv has no wildcard: quote the pattern, since the shell probably expanded it",
+    )
+    expect_refusal("record merge --match raw/feb.csv raw/jan.csv", stray_message("raw/jan.csv"))
+    expect_refusal(
+      "record merge --match 'r*/../*.py'",
+      "r*/../*.py has .. after a wildcard, which a pattern can't",
+    )
+    expect_refusal("record merge --match 'raw/*' --match '*.csv'", "*.csv matches nothing")
   })
 }
 

@@ -11,7 +11,9 @@ import ./steps { Command, File, Setting, Step }
 
 // Says what was recorded, and how it compares with the step's last record.
 pub fn recorded(before: Step?, step: Step) -> Text {
-  rows = file_rows("in", before?.inputs, step.inputs)
+  patterns: List<List<Text>> = step.patterns.map(pattern => ["  match", pattern.text()])
+  rows = patterns
+    + file_rows("in", before?.inputs, step.inputs)
     + step.settings.map(setting => setting_row(setting))
     + file_rows("out", before?.outputs, step.outputs)
   var printed = line("Recorded {step.name}.") + unicode.format_table(rows, [])
@@ -80,6 +82,7 @@ pub fn records(steps: [Step]) -> Text {
 fn record_entry(step: Step) -> Text {
   var entry = line(step.name)
   if step.command is some(command) { entry += command_detail("run", command) }
+  for pattern in step.patterns { entry += detail("match", pattern.text()) }
   for input in step.inputs { entry += detail("in", fingerprinted(input)) }
   for setting in step.settings {
     wanted = if setting.has_changed() { " (should be {quoted(setting.wanted)})" } else { "" }

@@ -1,4 +1,5 @@
 // What's remembered about each step, from the last time that it was run.
+import ./patterns { Pattern }
 
 // The SHA-256 of a file's contents, in hex.
 pub type Fingerprint = Text
@@ -17,10 +18,15 @@ pub data Command { line: Text, folder: Text = "" }
 pub data Step {
   name: Text,
   command: Command? = none,
+  patterns: List<Pattern> = [],
   inputs: List<File> = [],
+  matched: Size = 0,  // how many of the inputs, at their end, are there only because of a pattern
   settings: List<Setting> = [],
   outputs: List<File>,
-}
+} where matched <= inputs.size
+
+// The inputs that were given with --in.
+pub fn Step.listed_inputs(self) -> [File] { @inputs[..@inputs.size - @matched] }
 
 // The names of all the inputs and outputs of these steps, each once.
 pub fn file_names(steps: [Step]) -> List<Text> {
@@ -48,7 +54,9 @@ pub fn Step.use_setting(edit self, name: Str, value: Str) {
 pub spec fn is_same_run(was: Step, now: Step) -> Bool {
   now.name == was.name
     and now.command == was.command
+    and now.patterns == was.patterns
     and now.inputs == was.inputs
+    and now.matched == was.matched
     and now.outputs == was.outputs
     and now.settings.size == was.settings.size
     and every at, setting in now.settings {
