@@ -1,6 +1,6 @@
 // Compares the records with the files as they are now, and labels every output.
 import ./pipeline { Pipeline }
-import ./steps { File, Snapshot, Step }
+import ./steps { File, Snapshot, Step, has_read }
 
 pub table Label  | words: Str {
   current        | "current"
@@ -17,7 +17,7 @@ pub type InputState =
   | missing  // It's gone, and redoing a step won't bring it back.
 
 pub data Verdict {
-  is_outdated: Bool,  // Something that the step used is known to be different now.
+  is_outdated: Bool,  // Something that the step used is known to differ, or it has a new match.
   is_doubted: Bool,   // One of its inputs is in doubt.
   lacks_output: Bool,
 }
@@ -47,6 +47,7 @@ spec fn is_right(
 ) -> Bool {
   verdict.is_outdated
       == ((any setting in step.settings { setting.used != setting.wanted })
+        or (any found in pipeline.matches.of_step(step) { not has_read(step, found.file) })
         or any input in step.inputs { differs(pipeline, snapshot, input) })
     and verdict.is_doubted == (any input in step.inputs {
       not differs(pipeline, snapshot, input) and may_differ(pipeline, snapshot, verdicts, input)
@@ -121,9 +122,11 @@ pub fn Assessment.input_state(self, input: File) -> InputState {
 // `earlier` has the verdicts on the steps before this one.
 fn judge(pipeline: Pipeline, snapshot: Snapshot, earlier: [Verdict], step: Step) -> Verdict {
   Verdict {
-    is_outdated: step.settings.any(setting => setting.has_changed()) or step.inputs.any(input => {
-      state_of(pipeline, snapshot, earlier, input) is :changed | :missing
-    }),
+    is_outdated: step.settings.any(setting => setting.has_changed())
+      or not pipeline.matches.new_to(step).is_empty()
+      or step.inputs.any(input => {
+        state_of(pipeline, snapshot, earlier, input) is :changed | :missing
+      }),
     is_doubted: step.inputs.any(input => state_of(pipeline, snapshot, earlier, input) is :in_doubt),
     lacks_output: step.outputs.any(output => not snapshot.has(output.name)),
   }

@@ -1,7 +1,8 @@
 // Says why each step is on the redo list, and traces each doubt back to the change that began it.
 import ./assessment { Assessment }
+import ./patterns { Match }
 import ./pipeline { reads_from }
-import ./steps { File, Setting, Step }
+import ./steps { File, Setting, Step, has_read }
 
 // A difference between a step's record and the present.
 pub type Change =
@@ -9,6 +10,7 @@ pub type Change =
   | source_missing(file: Text)
   | input_edited(file: Text)
   | input_remade(file: Text, maker: Text)
+  | new_match(Match)
   | setting_changed(Setting)
   | output_missing(file: Text)
 
@@ -67,6 +69,9 @@ fn causes_of(assessment: Assessment, explained: [List<Cause>], at: Size) -> List
       :in_doubt => doubts.push(:doubt(input.name, chain_to(assessment, explained, input)))
     }
   }
+
+  unread = assessment.pipeline.matches.new_to(step)
+  changes += unread.map(found => Cause.own(:new_match(found)))
 
   spec from_inputs = changes.size
   for index, setting in step.settings {
@@ -138,6 +143,8 @@ spec fn is_true(found: Assessment, at: Int, cause: Cause) -> Bool {
 
 spec fn has_happened(found: Assessment, step: Step, change: Change) -> Bool {
   match change {
+    :new_match(unread) =>
+      found.pipeline.matches.of_step(step).has(unread) and not has_read(step, unread.file)
     :setting_changed(setting) => step.settings.has(setting) and setting.used != setting.wanted
     :output_missing(file) => not found.snapshot.has(file)
       and any output in step.outputs { output.name == file }

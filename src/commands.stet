@@ -7,7 +7,7 @@ import ./patterns { Match, Pattern, by_file }
 import ./pipeline { Pipeline, is_part_of }
 import ./project { Project, Refusal, Search, create_here, records_name }
 import ./report
-import ./steps { Command, File, Setting, Step, file_names, is_same_run }
+import ./steps { Command, File, Matches, Setting, Step, file_names, is_same_run }
 
 pub fn init() -> Text {
   create_here()
@@ -137,7 +137,18 @@ pub fn forget(name: Str) -> Text {
 }
 
 fn arrange(project: Project, steps: [Step]) -> Pipeline {
-  Pipeline.of(steps, project.links(file_names(steps)))
+  Pipeline.of(steps, project.links(file_names(steps)), matches_now(project, steps))
+}
+
+fn matches_now(project: Project, steps: [Step]) -> Matches {
+  var search = Search(project), matches = Matches {}
+  for step in steps {
+    if step.patterns.is_empty() { continue }
+    outputs = step.outputs.map(output => output.name)
+    matches.by_step[step.name] = by_file(search.matches(step.patterns, outputs))
+  }
+
+  matches
 }
 
 // Assesses these outputs and all that they depend on, or the whole project if there are none.

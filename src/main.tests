@@ -737,6 +737,62 @@ test "a pattern that makes no sense is refused" with scenarios {
   })
 }
 
+test "a new match makes its step stale, until it's read or removed" with scenarios {
+  in_monthly(() => {
+    write_file("raw/feb.csv", "feb")
+    expect stale("plan") == """
+      2 steps to redo, of which 1 may turn out not to need it.
+
+      1. merge (stale)
+         why   raw/feb.csv is new, and matches raw/*.csv
+         then  stale record merge
+
+      2. chart (possibly stale)
+         why   raw/feb.csv is new, and matches raw/*.csv -> merge -> all.csv may change
+         then  stale record chart
+      """
+    expect stale("plan chart.txt") == stale("plan")
+    if each(true, false) { record_as_planned() } else { remove_file("raw/feb.csv") }
+    expect stale("plan") == "Nothing to redo."
+  })
+}
+
+test "new matches follow the changed inputs, sorted, each with its first pattern" with scenarios {
+  in_monthly(() => {
+    _ = stale("record merge --match 'raw/j*' --match 'raw/*.csv' -s n=1")
+    _ = stale("set n=2")
+    remove_file("raw/jan.csv")
+    for name in ["raw/jun.csv", "raw/apr.csv", "merge.py"] { write_file(name, "new") }
+    expect stale("plan all.csv") == """
+      1 step to redo.
+
+      1. merge (stale)
+         why   merge.py has changed
+         why   raw/jan.csv is missing, and no step makes it
+         why   raw/apr.csv is new, and matches raw/*.csv
+         why   raw/jun.csv is new, and matches raw/j*
+         why   n has changed from 1 to 2
+         then  stale record merge --setting n=2
+      """
+  })
+}
+
+test "a folder that can't be read stops the command, if it has to be searched" with scenarios {
+  in_monthly(() => {
+    _ = stale("record chart --match 'raw/**/*.txt'")
+    main_host().edit_disk((edit disk) => {
+      with Fs, Disk, FileInfo, FileControl = edit disk { file_details.chmod("raw/old", 0) }
+    })
+
+    for command in ["status", "plan", "record chart"] {
+      expect_refusal(command, "/here/raw/old: access is denied")
+    }
+
+    _ = stale("record chart --match 'raw/*'")
+    expect stale("plan") == "Nothing to redo."
+  })
+}
+
 const sample_records: [u8] = embed "sample_records.json"
 
 // This has every part of the format, so that a thorough run can damage each.

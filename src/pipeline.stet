@@ -1,6 +1,6 @@
 // The recorded steps, in an order in which they can be run.
 import graph
-import ./steps { File, Links, Step }
+import ./steps { File, Links, Matches, Step }
 
 // Where a generated file comes from: its step's position, and what that step recorded of it.
 pub data Origin { step: Size, output: File }
@@ -8,6 +8,7 @@ pub data Origin { step: Size, output: File }
 pub type Pipeline {
   pub readonly steps: List<Step>,
   pub readonly links: Links,
+  pub readonly matches: Matches,
   pub readonly origins: Map<Text, Origin>,  // by resolved name
 }
   claim have_distinct_names(@steps)
@@ -69,7 +70,11 @@ pub fn Tangle.message(self) -> Text {
 }
 
 // Puts each step after those whose outputs it reads, and otherwise keeps to the given order.
-pub fn Pipeline.of(steps: [Step], links: Links = Links {}) -> Pipeline {
+pub fn Pipeline.of(
+  steps: [Step],
+  links: Links = Links {},
+  matches: Matches = Matches {},
+) -> Pipeline {
   // No step is lost or made up.
   claim if succeeds {
     result.steps.size == steps.size and every step in steps { result.steps.has(step) }
@@ -79,10 +84,12 @@ pub fn Pipeline.of(steps: [Step], links: Links = Links {}) -> Pipeline {
     every step in result.steps { steps.has(step) }
   }
 
-  claim if succeeds { identical(result.links, links) }
+  claim if succeeds {
+    identical(result.links, links) and identical(result.matches, matches)
+  }
 
   sorted = in_dependency_order(steps, links)
-  Pipeline { steps: sorted, links, origins: origins_of(sorted, links) }
+  Pipeline { steps: sorted, links, matches, origins: origins_of(sorted, links) }
 }
 
 fn in_dependency_order(steps: [Step], links: Links) -> List<Step> {
@@ -188,11 +195,13 @@ pub fn Pipeline.origin_of(self, file: Str) -> read Origin? { @origins.get(@links
 
 // `part` has some of the whole's steps, unchanged, and with them every step that they depend on.
 pub spec fn is_part_of(part: Pipeline, whole: Pipeline) -> Bool {
-  identical(part.links, whole.links) and every step in part.steps {
-    whole.steps.has(step) and every maker in whole.steps {
-      if reads_from(step, maker, whole.links) { part.steps.has(maker) }
+  identical(part.links, whole.links)
+    and identical(part.matches, whole.matches)
+    and every step in part.steps {
+      whole.steps.has(step) and every maker in whole.steps {
+        if reads_from(step, maker, whole.links) { part.steps.has(maker) }
+      }
     }
-  }
 }
 
 // Keeps the steps at these positions, and those that they depend on.
@@ -202,7 +211,7 @@ pub fn Pipeline.narrowed_to(self, goals: [Int]) -> Pipeline {
     every goal in goals { result.steps.has(@steps[goal]) }
   }
 
-  Pipeline.of(@needed_for(goals), @links)
+  Pipeline.of(@needed_for(goals), @links, @matches)
 }
 
 fn Pipeline.needed_for(self, goals: [Int]) -> List<Step> {

@@ -13,8 +13,15 @@ spec fn has_other_contents(found: Assessment, file: File) -> Bool {
   found.snapshot.get(file.name) is some(now) and now != file.fingerprint
 }
 
+spec fn has_read_every_match(found: Assessment, step: Step) -> Bool {
+  every matched in found.pipeline.matches.of_step(step) {
+    any input in step.inputs { input.name == matched.file }
+  }
+}
+
 spec fn uses_what_it_recorded(found: Assessment, step: Step) -> Bool {
   (every input in step.inputs { is_as_recorded(found, input) })
+    and has_read_every_match(found, step)
     and every setting in step.settings { setting.used == setting.wanted }
 }
 
@@ -45,6 +52,7 @@ spec fn is_known_to_differ(found: Assessment, input: File) -> Bool {
 
 spec fn has_known_change(found: Assessment, step: Step) -> Bool {
   (any input in step.inputs { is_known_to_differ(found, input) })
+    or not has_read_every_match(found, step)
     or any setting in step.settings { setting.used != setting.wanted }
 }
 
@@ -60,6 +68,13 @@ pub proof fn hand_edits_are_always_labeled(found: Assessment, at: Size, output: 
 pub proof fn current_means_unchanged(found: Assessment, at: Size, output: File) {
   require is_output(found, at, output), found.label(at, output) is :current
   claim is_as_recorded(found, output) and uses_what_it_recorded(found, found.pipeline.steps[at])
+}
+
+// Even if every output was edited by hand, so that none is labeled as stale.
+pub proof fn an_unread_match_is_never_overlooked(found: Assessment, at: Size, output: File) {
+  require is_output(found, at, output), not has_read_every_match(found, found.pipeline.steps[at])
+  claim found.label(at, output) is not :current
+  claim advise(found).has(:redo(at))
 }
 
 // An output that was made from a hand edit can be current, but not if a redo threatens the edit.

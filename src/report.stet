@@ -184,6 +184,7 @@ table change_text(change: Change) -> Text {
   :source_missing(file)      => "{file} is missing, and no step makes it"
   :input_edited(file)        => "{file} was edited by hand"
   :input_remade(file, maker) => "{maker} last made a different {file}"
+  :new_match(found)          => "{found.file} is new, and matches {found.pattern.text()}"
   :setting_changed(setting)  => setting_change_text(setting)
   :output_missing(file)      => "{file} is missing"
 }
