@@ -192,7 +192,7 @@ spec fn leads_back(found: Assessment, chain: Chain, at: Int, back: Int) -> Bool 
 
   (if 0 <= back < chain.latest.size { chain.latest[chain.latest.size - 1 - back] == step.name })
     and any maker in 0..at {
-      reads_from(step, found.pipeline.steps[maker], found.pipeline.links)
+      reads_from(step, found.pipeline.steps[maker], found.pipeline.links, found.pipeline.matches)
         and leads_back(found, chain, maker, back + 1)
     }
 }

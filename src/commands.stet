@@ -137,7 +137,9 @@ pub fn forget(name: Str) -> Text {
 }
 
 fn arrange(project: Project, steps: [Step]) -> Pipeline {
-  Pipeline.of(steps, project.links(file_names(steps)), matches_now(project, steps))
+  matches = matches_now(project, steps)
+  unread = steps.flat_map(step => matches.new_to(step).map(found => found.file))
+  Pipeline.of(steps, project.links(file_names(steps) + unread), matches)
 }
 
 fn matches_now(project: Project, steps: [Step]) -> Matches {

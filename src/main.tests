@@ -793,6 +793,49 @@ test "a folder that can't be read stops the command, if it has to be searched" w
   })
 }
 
+test "a pattern's step depends at once on a step that makes a match" with scenarios {
+  in_monthly(() => {
+    write_file("raw/mar.csv", "mar")
+    expect stale("record fetch --in url.txt --out raw/mar.csv") == """
+      Recorded fetch.
+        in   url.txt
+        out  raw/mar.csv
+      Now stale: merge
+      """
+    write_file("url.txt", "two")
+    ran = run_command("status --check chart.txt")
+    expect ran.exit_code == 1 and ran.stdout.trim_suffix("\n") == """
+      stale           raw/mar.csv  from fetch
+      stale           all.csv      from merge
+      possibly stale  chart.txt    from chart
+
+      2 stale, 1 possibly stale.
+      """
+    expect stale("plan").contains("""
+      2. merge (stale)
+         why   raw/mar.csv is new, and matches raw/*.csv
+         then  stale record merge
+      """)
+    _ = stale("record merge")
+    expect stale("plan").contains("why   url.txt has changed -> fetch -> raw/mar.csv may change\n")
+  })
+}
+
+test "a pattern can't make steps depend on each other, whichever is recorded" with scenarios {
+  in_monthly(() => {
+    write_file("raw/sum.csv", "sum")
+    make_link("raw", "via")
+    expect_refusal(
+      "record sum --in all.csv --out {each("raw", "via")}/sum.csv",
+      "steps can't depend on each other: merge needs sum needs merge",
+    )
+    expect_refusal(
+      "record merge --match '*.txt'",
+      "steps can't depend on each other: merge needs chart needs merge",
+    )
+  })
+}
+
 const sample_records: [u8] = embed "sample_records.json"
 
 // This has every part of the format, so that a thorough run can damage each.

@@ -1,6 +1,6 @@
 // The recorded steps, in an order in which they can be run.
 import graph
-import ./steps { File, Links, Matches, Step }
+import ./steps { File, Links, Matches, Step, needs }
 
 // Where a generated file comes from: its step's position, and what that step recorded of it.
 pub data Origin { step: Size, output: File }
@@ -15,16 +15,16 @@ pub type Pipeline {
   claim has_every_output(@origins, @steps, @links)
   claim has_only_outputs(@origins, @steps, @links)
 
-  // Every step comes after the steps that make its inputs.
+  // Every step comes after the steps that make its inputs or its matches.
   claim every at, step in @steps {
-    every input in step.inputs {
-      if @origins.get(@links.resolve(input.name)) is some(origin) { origin.step < at }
+    every file in needs(step, @matches) {
+      if @origins.get(@links.resolve(file)) is some(origin) { origin.step < at }
     }
   }
 
-pub spec fn reads_from(reader: Step, maker: Step, links: Links) -> Bool {
-  any input in reader.inputs {
-    any output in maker.outputs { links.resolve(input.name) == links.resolve(output.name) }
+pub spec fn reads_from(reader: Step, maker: Step, links: Links, matches: Matches) -> Bool {
+  any file in needs(reader, matches) {
+    any output in maker.outputs { links.resolve(file) == links.resolve(output.name) }
   }
 }
 
@@ -88,11 +88,11 @@ pub fn Pipeline.of(
     identical(result.links, links) and identical(result.matches, matches)
   }
 
-  sorted = in_dependency_order(steps, links)
+  sorted = in_dependency_order(steps, links, matches)
   Pipeline { steps: sorted, links, matches, origins: origins_of(sorted, links) }
 }
 
-fn in_dependency_order(steps: [Step], links: Links) -> List<Step> {
+fn in_dependency_order(steps: [Step], links: Links, matches: Matches) -> List<Step> {
   claim if succeeds {
     result.size == steps.size and every step in steps { result.has(step) }
   }
@@ -104,12 +104,12 @@ fn in_dependency_order(steps: [Step], links: Links) -> List<Step> {
   claim if succeeds {
     every at, step in result {
       every maker in result {
-        if reads_from(step, maker, links) { result[..at].has(maker) }
+        if reads_from(step, maker, links, matches) { result[..at].has(maker) }
       }
     }
   }
 
-  edges = dependencies(steps, links)
+  edges = dependencies(steps, links, matches)
   needs = graph.Graph.from_edges(steps.size, edges) else panic("there are over a billion inputs")
   order = needs.reverse_toposort() catch cycle {
     fail Tangle.cycle(cycle.nodes.map(at => steps[at].name))
@@ -117,19 +117,19 @@ fn in_dependency_order(steps: [Step], links: Links) -> List<Step> {
 
   prove every at in 0..order.size {
     every maker in order {
-      if reads_from(steps[order[at]], steps[maker], links) { order[..at].has(maker) }
+      if reads_from(steps[order[at]], steps[maker], links, matches) { order[..at].has(maker) }
     }
   }
 
   order.map(at => steps[at])
 }
 
-// Pairs each step's position with those of the steps that make its inputs.
-fn dependencies(steps: [Step], links: Links) -> List<(Int, Int)> {
+// Pairs each step's position with those of the steps that make its inputs or its matches.
+fn dependencies(steps: [Step], links: Links, matches: Matches) -> List<(Int, Int)> {
   claim if succeeds {
     every reader in 0..steps.size {
       every maker in 0..steps.size {
-        if reads_from(steps[reader], steps[maker], links) { result.has((reader, maker)) }
+        if reads_from(steps[reader], steps[maker], links, matches) { result.has((reader, maker)) }
       }
     }
   }
@@ -138,15 +138,13 @@ fn dependencies(steps: [Step], links: Links) -> List<(Int, Int)> {
   var edges = List<(Int, Int)>()
   for at, step in steps {
     invariant every reader in 0..at {
-      every input in steps[reader].inputs {
-        if origins.get(links.resolve(input.name)) is some(origin) {
-          edges.has((reader, origin.step))
-        }
+      every file in needs(steps[reader], matches) {
+        if origins.get(links.resolve(file)) is some(origin) { edges.has((reader, origin.step)) }
       }
     }
 
-    for input in step.inputs {
-      if origins.get(links.resolve(input.name)) is some(origin) { edges.push((at, origin.step)) }
+    for file in matches.needed_by(step) {
+      if origins.get(links.resolve(file)) is some(origin) { edges.push((at, origin.step)) }
     }
   }
 
@@ -199,7 +197,7 @@ pub spec fn is_part_of(part: Pipeline, whole: Pipeline) -> Bool {
     and identical(part.matches, whole.matches)
     and every step in part.steps {
       whole.steps.has(step) and every maker in whole.steps {
-        if reads_from(step, maker, whole.links) { part.steps.has(maker) }
+        if reads_from(step, maker, whole.links, whole.matches) { part.steps.has(maker) }
       }
     }
 }
@@ -217,8 +215,8 @@ pub fn Pipeline.narrowed_to(self, goals: [Int]) -> Pipeline {
 fn Pipeline.needed_for(self, goals: [Int]) -> List<Step> {
   claim every goal in goals { 0 <= goal < @steps.size and result.has(@steps[goal]) }
   claim every step in result {
-    @steps.has(step) and every input in step.inputs {
-      if @origin_of(input.name) is some(origin) { result.has(@steps[origin.step]) }
+    @steps.has(step) and every file in needs(step, @matches) {
+      if @origin_of(file) is some(origin) { result.has(@steps[origin.step]) }
     }
   }
 
@@ -231,24 +229,25 @@ fn Pipeline.needed_for(self, goals: [Int]) -> List<Step> {
     }
 
     invariant every kept in needed {
-      @steps.has(kept) and every input in kept.inputs {
-        if @origin_of(input.name) is some(origin) { is_needed[origin.step] }
+      @steps.has(kept) and every file in needs(kept, @matches) {
+        if @origin_of(file) is some(origin) { is_needed[origin.step] }
       }
     }
 
     if not is_needed[at] { continue }
     needed.push(step)
     spec before = is_needed
-    for index, input in step.inputs {
+    files = @matches.needed_by(step)
+    for index, file in files {
       invariant is_needed.size == before.size and every other in 0..before.size {
         if before[other] or other >= at { is_needed[other] == before[other] }
       }
 
-      invariant every done in step.inputs[..index] {
-        if @origin_of(done.name) is some(origin) { is_needed[origin.step] }
+      invariant every done in files[..index] {
+        if @origin_of(done) is some(origin) { is_needed[origin.step] }
       }
 
-      if @origin_of(input.name) is some(origin) { is_needed[origin.step] = true }
+      if @origin_of(file) is some(origin) { is_needed[origin.step] = true }
     }
   }
 
@@ -260,13 +259,21 @@ pub data Reader { step: Text, read_the_same: Bool }
 
 pub fn Pipeline.readers_of(self, maker: Str) -> List<Reader> {
   @steps.filter_map(step => {
-    matches = step.inputs.filter_map(input => {
-      origin = try @origin_of(input.name)
-      if @steps[origin.step].name != maker { return none }
-      origin.output.fingerprint == input.fingerprint
+    if @matches.new_to(step).any(found => @made_by(maker, found.file) is not none) {
+      return Reader { step: step.name, read_the_same: false }
+    }
+
+    same = step.inputs.filter_map(input => {
+      (try @made_by(maker, input.name)).fingerprint == input.fingerprint
     })
 
-    if matches.is_empty() { return none }
-    Reader { step: step.name, read_the_same: not matches.has(false) }
+    if same.is_empty() { return none }
+    Reader { step: step.name, read_the_same: not same.has(false) }
   })
+}
+
+// Returns what the step recorded of this file, if it makes it.
+fn Pipeline.made_by(self, maker: Str, file: Str) -> read File? {
+  origin = try @origin_of(file)
+  if @steps[origin.step].name == maker { origin.output } else { none }
 }

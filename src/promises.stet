@@ -178,7 +178,7 @@ pub proof fn steps_are_listed_once_and_in_order(found: Assessment, earlier: Size
       and advice[earlier] is :redo(first)
       and advice[later] is :redo(second) {
     steps[first].name != steps[second].name
-      and not reads_from(steps[first], steps[second], found.pipeline.links)
+      and not reads_from(steps[first], steps[second], found.pipeline.links, found.pipeline.matches)
   }
 }
 

@@ -103,6 +103,20 @@ pub fn Matches.new_to(self, step: Step) -> List<Match> {
   @of_step(step).filter(found => not names.has(found.file))
 }
 
+// The files that the step depends on: those that it read, and those that it would read now.
+pub fn Matches.needed_by(self, step: Step) -> List<Text> {
+  claim result == needs(step, self)
+
+  step.inputs.map(input => input.name) + @of_step(step).map(found => found.file)
+}
+
+pub spec fn needs(step: Step, matches: Matches) -> [Text] {
+  claim every input in step.inputs { result.has(input.name) }
+  claim every found in matches.of_step(step) { result.has(found.file) }
+
+  step.inputs.map(input => input.name) + matches.of_step(step).map(found => found.file)
+}
+
 pub spec fn has_read(step: Step, file: Str) -> Bool {
   any input in step.inputs { input.name == file }
 }
