@@ -35,7 +35,7 @@ pub fn record(name: Str, recording: Recording) -> Text {
   project.change((edit steps) => {
     at = steps.find_where(step => step.name == name)
     before = if at is some(known) { some(copy steps[known]) } else { none }
-    step = observe(project, before else Step { name, outputs: [] }, recording)
+    step = observe(project, steps, before else Step { name, outputs: [] }, recording)
     if at is some(known) { steps[known] = step } else { steps.push(step) }
     pipeline = arrange(project, steps)  // This refuses a record that would tangle the steps.
     printed = report.recorded(before, step) + report.readers(pipeline.readers_of(name))
@@ -143,7 +143,8 @@ fn arrange(project: Project, steps: [Step]) -> Pipeline {
 }
 
 fn matches_now(project: Project, steps: [Step]) -> Matches {
-  var search = Search(project), matches = Matches {}
+  if steps.all(step => step.patterns.is_empty()) { return Matches {} }
+  var search = Search(project, steps), matches = Matches {}
   for step in steps {
     if step.patterns.is_empty() { continue }
     outputs = step.outputs.map(output => output.name)
@@ -198,7 +199,7 @@ fn makers(project: Project, pipeline: Pipeline, files: [cli.File]) -> List<Int> 
 }
 
 // Returns a step's new record. Whatever the command line leaves out is as it was last time.
-fn observe(project: Project, last: Step, recording: Recording) -> Step {
+fn observe(project: Project, steps: [Step], last: Step, recording: Recording) -> Step {
   claim if succeeds { result.name == last.name }
 
   lists = recording.file_lists()
@@ -210,8 +211,13 @@ fn observe(project: Project, last: Step, recording: Recording) -> Step {
     fail Refusal { message: "say which files {last.name} wrote, with --out FILE..." }
   }
 
-  var search = Search(project)
-  matches = search.matches(patterns, outputs)
+  var matches = List<Match>()
+  if not patterns.is_empty() {
+    // An output that this step no longer lists won't be made again.
+    var search = Search(project, steps.filter(other => other.name != last.name))
+    matches = search.matches(patterns, outputs)
+  }
+
   if typed_patterns is not none { refuse_unmatched(patterns, matches) }
   already = Set.of(listed)
   matched = by_file(matches).map(found => found.file).filter(name => not already.has(name))

@@ -836,6 +836,32 @@ test "a pattern can't make steps depend on each other, whichever is recorded" wi
   })
 }
 
+test "another step's output is a match while it's deleted, and can't be recorded" with scenarios {
+  in_monthly(() => {
+    write_file("raw/mar.csv", "mar")
+    _ = stale("record fetch --out raw/mar.csv")
+    is_read = each(false, true)
+    if is_read { _ = stale("record merge") }
+    remove_file("raw/mar.csv")
+    counts = if is_read { "1 stale, 1 possibly stale." } else { "2 stale." }
+    expect stale("status all.csv").ends_with("\n{counts}")
+    expect_refusal("record merge", "raw/mar.csv doesn't exist")
+    _ = stale("forget fetch")
+    _ = stale("record merge")
+    expect stale("plan") == "Nothing to redo."
+  })
+}
+
+test "a step's old output is no match once it's deleted and dropped" with scenarios {
+  in_monthly(() => {
+    for name in ["raw/a.txt", "raw/b.txt"] { write_file(name, "") }
+    _ = stale("record index --match 'raw/*.txt' --out raw/a.txt")
+    remove_file("raw/a.txt")
+    _ = stale("record index --out raw/b.txt")
+    expect shown_files("in", "raw/b.txt") == ["raw/notes.txt"]
+  })
+}
+
 const sample_records: [u8] = embed "sample_records.json"
 
 // This has every part of the format, so that a thorough run can damage each.

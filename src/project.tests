@@ -1,6 +1,7 @@
 import system { FakeDisk }
 import tasks
 import unix { FakeProcess }
+import ./samples { step }
 
 // The commands' claims are about what's loaded and what's saved. This covers the way in between.
 test "the records are loaded just as they were saved" (first: List<Step>, second: List<Step>) {
@@ -50,7 +51,8 @@ test "changes that overlap are all kept, whichever folders they come from" (shar
 
 // Returns the files that a pattern matches for a step with these outputs, if it's typed in `here`.
 // The project is /here. Each word of `tree` is a file, or a link that's written as NAME>TARGET.
-fn matched(typed: Str, tree: Str, outputs: Str = "", here: Str = "/here") -> Text {
+// `made` are the outputs of another step.
+fn matched(typed: Str, tree: Str, outputs: Str = "", here: Str = "/here", made: Str = "") -> Text {
   project = Project { top: "/here", here }
   with Fs, Disk, FileInfo, FileControl = FakeDisk() {
     for word in tree.words() {
@@ -63,7 +65,7 @@ fn matched(typed: Str, tree: Str, outputs: Str = "", here: Str = "/here") -> Tex
       }
     }
 
-    var search = Search(project)
+    var search = Search(project, [step("other", "", made)])
     found = search.matches([project.pattern_of(typed)], outputs.words().map(name => Text(name)))
     found.map(each => each.file).sorted().join(" ")
   }
@@ -110,4 +112,42 @@ test "a pattern is read from the working folder, whose name is literal" {
 
 test "a match that's reached from outside the project is named from its top" {
   expect matched(each("/h*/a", "/short*/a", "/shortcut/?"), "a /shortcut>here") == "a"
+}
+
+test "another step's deleted output matches, even through links" {
+  tree = "via>raw links/one>../via/a.csv links/broken>../raw/b.csv"
+  made = each("raw/a.csv", "via/a.csv", "links/one")
+  expect matched("raw/*", tree, made: made) == "raw/a.csv"
+  expect matched("via/*", tree, made: made) == "via/a.csv"
+  expect matched("*/a.csv", tree, made: made) == "raw/a.csv via/a.csv"
+  expect matched("**", tree, made: made) == "links/one raw/a.csv"
+  expect matched("**", tree, outputs: made, made: made) == ""
+}
+
+test "a file that's in a deleted output's way hides neither of them" {
+  expect matched("**", "a", made: "a/x") == "a a/x"
+}
+
+table Part | text: Str {
+  any_name | "*"
+  letter   | "?"
+  folders  | "**"
+  hidden   | ".*"
+  a        | "a"
+  link     | "l"
+  x        | "x"
+}
+
+const some_outputs: List<Text> = ["x", "a/x", "a/a/x", "a/a/.x", "a/.h/x", "b/a/x", "/far/x"]
+
+test "deleting other steps' outputs, and their folders, changes no match" (
+  drawn: [Part?; 4],
+  is_deleted: [Bool; 7],
+) {
+  typed = drawn.filter_map(part => part?.text).join("/")
+  if not has_wildcard(typed) { return }
+  links = "l>a m>/far c/l>../a/a c/x>../l/x c/a>.."
+  made = some_outputs.join(" ")
+  kept = List.filled_by(7, at => if is_deleted[at] { "" } else { some_outputs[at] }).join(" ")
+  expect matched(typed, "{links} {kept}", made: made) == matched(typed, "{links} {made}")
 }

@@ -2,14 +2,39 @@
 part of project
 
 // One command's search. It lists each folder once, however many patterns look in it.
-pub type Search { project: Project, listings: Map<Text, List<Text>> = Map() }
+pub type Search {
+  project: Project,
+  listings: Map<Text, List<Text>> = Map(),
+  // A deleted output is found as if it were still there. These have their links followed.
+  deleted: Set<Text> = Set(),
+  toward_deleted: Map<Text, Set<Text>> = Map(),  // each folder above one, and the names on the way
+}
 
-pub fn Search.new(project: Project) -> Search { Search { project } }
+// Starts a search in which these steps' outputs can match even while they're deleted.
+pub fn Search.new(project: Project, steps: [Step]) -> Search {
+  var search = Search { project }
+  for step in steps {
+    for output in step.outputs {
+      at = project.absolute(output.name)
+      if io.stat(path(at)) is none { search.add_deleted(resolved(at)) }
+    }
+  }
+
+  search
+}
+
+fn Search.add_deleted(edit self, real: Str) {
+  @deleted.add(real)
+  var folder = "/"
+  for name in real.trim_prefix("/").split('/') {
+    @toward_deleted.get_or_insert(folder, Set()).add(name)
+    folder = join(folder, name)
+  }
+}
 
 // Returns each pattern's matches in turn, for a step that has these outputs.
 pub fn Search.matches(edit self, patterns: [Pattern], outputs: [Text]) -> List<Match> {
   var matches = List<Match>()
-  if patterns.is_empty() { return matches }
   barred = Set.of((outputs + [records_name]).map(name => resolved(@project.absolute(name))))
   for pattern in patterns {
     for file in @files(pattern) {
@@ -39,10 +64,10 @@ fn Search.files(edit self, pattern: Pattern) -> List<Place> {
     for name in @names(folder, parts[at]) {
       entry = @entry(folder, name) else continue
       if at == parts.size - 1 {
-        if entry.kind is :file { files.push(entry.place) }
+        if entry.is_file { files.push(entry.place) }
       } else if parts[at] == any_folders {
-        if entry.kind is :folder and not entry.is_link { pending.push((entry.place, at)) }
-      } else if entry.kind is :folder {
+        if entry.is_folder and not entry.is_link { pending.push((entry.place, at)) }
+      } else if entry.is_folder {
         pending.push((entry.place, at + 1))
       }
     }
@@ -54,32 +79,39 @@ fn Search.files(edit self, pattern: Pattern) -> List<Place> {
 // The names to try in a folder. A literal part needs no listing, so its name may not be there.
 fn Search.names(edit self, folder: Place, part: Str) -> List<Text> {
   if not has_wildcard(part) { return [part] }
-  fitting(part, @listings.get_or_insert_by(folder.spelled, () => listing(folder.spelled)))
+  if not @listings.has(folder.spelled) { @listings[folder.spelled] = @listing(folder) }
+  fitting(part, @listings[folder.spelled])
 }
 
-// A missing folder is empty. One that can't be read is a failure.
-fn listing(folder: Str) -> List<Text> {
-  io.list_names(path(folder)) catch io.Error { reason: :missing | :not_folder, .. } { [] }
+// A missing folder holds nothing but deleted outputs. One that can't be read is a failure.
+fn Search.listing(self, folder: Place) -> List<Text> {
+  at = path(folder.spelled)
+  names = io.list_names(at) catch io.Error { reason: :missing | :not_folder, .. } { [] }
+  others = @toward_deleted.get(folder.real) else return names
+  others.union(Set.of(names)).keys()
 }
 
-// For a link, `kind` is that of what it leads to.
-data Entry { place: Place, kind: system.FileKind, is_link: Bool }
+// A link counts as what it leads to. A name is both a file and a folder if it's one of them now,
+// and a deleted output needs it to be the other.
+data Entry { place: Place, is_file: Bool, is_folder: Bool, is_link: Bool }
 
-// Returns none if the name leads to nothing.
+// Returns none for a loop of links, which io reports as invalid.
 fn Search.entry(self, folder: Place, name: Str) -> Entry? {
   var place = Place { spelled: join(folder.spelled, name), real: join(folder.real, name) }
-  var stat = io.stat_no_follow(path(place.spelled)) catch io.Error { reason: :not_folder, .. } {
-    none
-  }
-
+  at = path(place.spelled)
+  var stat = io.stat_no_follow(at) catch io.Error { reason: :not_folder, .. } { none }
   is_link = stat?.kind == :link
   if is_link {
-    // A loop of links is reported as invalid.
-    stat = io.stat(path(place.spelled)) catch io.Error { reason: :invalid, .. } { return none }
+    stat = io.stat(at) catch io.Error { reason: :invalid, .. } { return none }
     place.real = resolved(place.spelled) catch io.Error { reason: :invalid, .. } { return none }
   }
 
   // As in `name_of`, a way into the project from outside isn't part of a file's name.
   if place.real == @project.top and not @project.holds(place.spelled) { place.spelled = place.real }
-  Entry { place, kind: try stat?.kind, is_link }
+  Entry {
+    place,
+    is_file: stat?.kind == :file or @deleted.has(place.real),
+    is_folder: stat?.kind == :folder or @toward_deleted.has(place.real),
+    is_link,
+  }
 }
