@@ -2,10 +2,13 @@
 // program, and several tests compare the two.
 //
 // Files are numbered. At first 0 and 1 are sources, and step s writes 2s + 2 and 2s + 3. Each holds
-// a small number, so that a redone step often gives identical results.
+// a small number, so that a redone step often gives identical results. Files 10 and 11 may arrive
+// later, and the pattern f1* fits them.
 
 pub const step_count = 4
-pub const file_count = 10
+pub const file_count = 12
+
+const fitting_files: List<Int> = [1, 10, 11]
 
 pub type StepNumber = Int where 0 <= it < step_count
 pub type FileNumber = Int where 0 <= it < file_count
@@ -21,6 +24,8 @@ pub fn input_name(step: Int, file: Int) -> Text {
   if step % 2 == 1 { "via/f{file}" } else { "f{file}" }
 }
 
+pub fn pattern_text(step: Int) -> Text { "{input_name(step, 1)}*" }
+
 pub type Event =
   | write(FileNumber, Value)  // an edit, or a touch if the value is the same
   | delete(FileNumber)
@@ -33,32 +38,41 @@ pub type Event =
 pub type Variation =
   | toggle_input(FileNumber)
   | toggle_output(FileNumber)
+  | toggle_pattern
   | with_value(Value)  // whatever was asked for
   | as_last_time       // with the old value, which the record doesn't mention
 
 // How a step is run.
-pub data Script { inputs: List<Int>, outputs: List<Int>, setting: Int }
+pub data Script { inputs: List<Int>, has_pattern: Bool, outputs: List<Int>, setting: Int }
 
-// `files` is what all the files held just after the step's last recorded run.
-pub data Run { script: Script, files: List<Int?>, is_forgotten: Bool = false }
+// `files` is what all the files held just after the step's last recorded run, and `inputs` are the
+// script's own, followed by its pattern's matches.
+pub data Run { script: Script, inputs: List<Int>, files: List<Int?>, is_forgotten: Bool = false }
 
 pub type World {
-  pub readonly files: List<Int?> = List.filled(file_count, some(0)),
+  pub readonly files: List<Int?>,
   pub readonly asked: List<Int?> = List.filled(step_count, none),  // values not yet recorded
   pub readonly last_runs: List<Run>,
 }
 
-// For each step, whether it reads each file at first. Only the files before its own outputs count.
+// For each step, whether it reads each file at first. Only the files before its own outputs count,
+// and the last file, which stands for the pattern.
 pub type Reads = [[Bool; file_count]; step_count]
 
 pub fn World.new(reads: Reads) -> World {
+  files = List.filled_by(file_count, file => if file < 10 { some(0) } else { none })
   last_runs = List.filled_by(step_count, step => {
     inputs = List.filled_by(2 * step + 2, file => file).filter(file => reads[step][file])
-    script = Script { inputs, outputs: [2 * step + 2, 2 * step + 3], setting: 0 }
-    Run { script, files: List.filled(file_count, some(0)) }
+    has_pattern = reads[step][file_count - 1]
+    script = Script { inputs, has_pattern, outputs: [2 * step + 2, 2 * step + 3], setting: 0 }
+    Run {
+      script,
+      inputs: if has_pattern and not inputs.has(1) { inputs + [1] } else { inputs },
+      files,
+    }
   })
 
-  World { last_runs }
+  World { files, last_runs }
 }
 
 // The steps that haven't been forgotten.
@@ -66,7 +80,18 @@ pub fn World.steps(self) -> List<Int> {
   List.filled_by(step_count, step => step).filter(step => not @last_runs[step].is_forgotten)
 }
 
-pub fn World.inputs(self, step: Int) -> List<Int> { @last_runs[step].script.inputs }
+pub fn World.inputs(self, step: Int) -> List<Int> { @last_runs[step].inputs }
+
+fn World.matches(self, step: Int, script: Script) -> List<Int> {
+  fitting_files.filter(file => {
+    is_there = @files[file] is not none or (@maker(file) is some(maker) and maker != step)
+    script.has_pattern and is_there and not script.outputs.has(file)
+  })
+}
+
+pub fn World.new_matches(self, step: Int) -> List<Int> {
+  @matches(step, @last_runs[step].script).filter(file => not @inputs(step).has(file))
+}
 
 pub fn World.outputs(self, step: Int) -> List<Int> { @last_runs[step].script.outputs }
 
@@ -81,6 +106,7 @@ pub fn World.script(self, step: Int, variation: Variation? = none) -> Script {
   match variation else return planned {
     :toggle_input(file) => Script { ..planned, inputs: toggled(planned.inputs, file) }
     :toggle_output(file) => Script { ..planned, outputs: toggled(planned.outputs, file) }
+    :toggle_pattern => Script { ..planned, has_pattern: not planned.has_pattern }
     :with_value(value) => Script { ..planned, setting: value }
     :as_last_time => last
   }
@@ -116,12 +142,13 @@ pub fn World.apply(edit self, event: Event) -> Bool {
 
 // A script that has its inputs writes its outputs, even if its record is then refused.
 fn World.run(edit self, step: Int, script: Script) -> Bool {
+  inputs = script.inputs + @matches(step, script).filter(file => not script.inputs.has(file))
   var total = script.setting
-  for file in script.inputs { total += @files[file] else return false }
+  for file in inputs { total += @files[file] else return false }
   for file in script.outputs { @files[file] = total % (2 + file % 2) }
 
   var after = copy self
-  after.last_runs[step] = Run { script, files: @files }
+  after.last_runs[step] = Run { script, inputs, files: @files }
   if @asked[step] == script.setting { after.asked[step] = none }
   clashes = @steps().any(other => {
     other != step and @outputs(other).any(file => script.outputs.has(file))
@@ -134,7 +161,7 @@ fn World.run(edit self, step: Int, script: Script) -> Bool {
 
 fn World.is_outdated(self, step: Int) -> Bool {
   last = @last_runs[step]
-  @asked[step] is not none or @inputs(step).any(file => {
+  @asked[step] is not none or not @new_matches(step).is_empty() or @inputs(step).any(file => {
     will_come_back = @maker(file) is not none and @files[file] is none
     last.files[file] != if will_come_back { @as_made(file) } else { @files[file] }
   })
@@ -160,11 +187,11 @@ pub fn World.label(self, file: Int) -> Text {
   if @is_doubted(maker) { "possibly stale" } else { "current" }
 }
 
-// Whether a step reads another's outputs, directly or through other steps.
+// Whether a step reads or matches another's outputs, directly or through other steps.
 pub fn World.depends(self, step: Int, on: Int, hops: Int = step_count) -> Bool {
+  needed = @inputs(step) + @new_matches(step)
   hops > 0 and @steps().any(maker => {
-    @inputs(step).any(file => @outputs(maker).has(file))
-      and (maker == on or @depends(maker, on, hops - 1))
+    needed.any(file => @outputs(maker).has(file)) and (maker == on or @depends(maker, on, hops - 1))
   })
 }
 

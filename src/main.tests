@@ -7,7 +7,7 @@ import server/scenarios {
 import shlex
 import ./analyst {
   Event, FileNumber, Reads, Run, Script, StepNumber, Variation, World, file_count, input_name,
-  step_count,
+  pattern_text, step_count,
 }
 import ./skeptic { expect_true_causes }
 
@@ -904,10 +904,20 @@ test "a reader that goes away ends the tool with 141" with scenarios {
 fn in_world(world: World, scene: fn()) {
   in_project(() => {
     make_link(".", "via")
-    for file in 0..file_count { write_file("f{file}", "0") }
+    write_files(world)
     for step in reverse 0..step_count { _ = stale(first_record(step, world.script(step))) }
     scene()
   })
+}
+
+fn write_files(world: World) {
+  for file, contents in world.files {
+    if contents is some(value) {
+      write_file("f{file}", "{value}")
+    } else if read_file("f{file}") is not none {
+      remove_file("f{file}")
+    }
+  }
 }
 
 fn names(files: [Int]) -> Text { files.map(file => "f{file}").join(" ") }
@@ -916,8 +926,13 @@ fn input_names(step: Int, script: Script) -> Text {
   script.inputs.map(file => input_name(step, file)).join(" ")
 }
 
+fn pattern_option(step: Int, script: Script) -> Text {
+  if script.has_pattern { "--match '{pattern_text(step)}'" } else { "--no-match" }
+}
+
 fn first_record(step: Int, script: Script) -> Text {
-  lists = "--in {input_names(step, script)} --out {names(script.outputs)}"
+  pattern = if script.has_pattern { pattern_option(step, script) } else { "" }
+  lists = "--in {input_names(step, script)} {pattern} --out {names(script.outputs)}"
   "record s{step} {lists} --setting k={step} --setting n={script.setting} --command make{step}"
 }
 
@@ -929,6 +944,7 @@ fn record(world: World, step: Int, variation: Variation?) -> Text {
     some(:as_last_time) => return "record s{step}"
     none | some(:with_value(_)) => ""
     some(:toggle_input(_)) => "--in {input_names(step, script)}"
+    some(:toggle_pattern) => pattern_option(step, script)
     some(:toggle_output(_)) => "--out {names(script.outputs)}"
   }
 
@@ -948,13 +964,7 @@ fn happen(edit world: World, event: Event) {
 
   // Every file is written again, which is a mere touch for those that the event leaves alone.
   is_accepted = world.apply(event)
-  for file, contents in world.files {
-    if contents is some(value) {
-      write_file("f{file}", "{value}")
-    } else if read_file("f{file}") is not none {
-      remove_file("f{file}")
-    }
-  }
+  write_files(world)
 
   arguments = command else return
   if is_accepted {
@@ -1010,7 +1020,7 @@ fn expect_agreement(world: World, goals: [Int] = []) {
 
   expect listed.sorted() == steps.filter(step => world.is_due(step))
   edited = outputs.filter(file => world.label(file) == "edited by hand")
-  expect flagged.sorted() == edited.sorted().map(file => "f{file}")
+  expect flagged.sorted() == edited.map(file => "f{file}").sorted()
 }
 
 // How the SHA-256 digests of "0", "1" and "2" begin.
@@ -1024,8 +1034,9 @@ fn expect_same_records(world: World) {
   expected = world.steps().map(step => {
     run = world.last_runs[step]
     asked = if world.asked[step] is some(value) { " (should be {value})" } else { "" }
-    rows = ["s{step} run make{step}"]
-      + run.script.inputs.map(file => "in {digest(run, file)} {input_name(step, file)}")
+    pattern = if run.script.has_pattern { " match {pattern_text(step)}" } else { "" }
+    rows = ["s{step} run make{step}{pattern}"]
+      + run.inputs.map(file => "in {digest(run, file)} {input_name(step, file)}")
       + ["set k={step} set n={run.script.setting}{asked}"]
       + run.script.outputs.map(file => "out {digest(run, file)} f{file}")
     rows.join(" ")

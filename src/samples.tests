@@ -1,8 +1,9 @@
 // Short ways to write steps in tests.
-import ./analyst { World, input_name }
+import ./analyst { World, input_name, pattern_text }
 import ./assessment { Assessment }
+import ./patterns { Match, Pattern }
 import ./pipeline { Pipeline }
-import ./steps { File, Links, Setting, Snapshot, Step }
+import ./steps { File, Links, Matches, Setting, Snapshot, Step }
 
 // Every file is recorded with the fingerprint "old".
 pub fn step(name: Str, inputs: Str, outputs: Str) -> Step {
@@ -40,7 +41,7 @@ pub fn assess(world: World) -> Assessment {
     wanted = world.script(number).setting
     Step {
       name: "s{number}",
-      inputs: run.script.inputs.map(file => {
+      inputs: run.inputs.map(file => {
         File { name: input_name(number, file), fingerprint: held[file] }
       }),
       settings: [Setting { name: "n", used: "{run.script.setting}", wanted: "{wanted}" }],
@@ -55,5 +56,12 @@ pub fn assess(world: World) -> Assessment {
     for name in ["f{file}", "via/f{file}"] { now[name] = "{value}" }
   }
 
-  Assessment.of(Pipeline.of(steps, links), now)
+  var matches = Matches {}
+  for number in world.steps() {
+    pattern = Pattern.parse(pattern_text(number))
+    matches.by_step["s{number}"] =
+      world.new_matches(number).map(file => Match { file: input_name(number, file), pattern })
+  }
+
+  Assessment.of(Pipeline.of(steps, links, matches), now)
 }

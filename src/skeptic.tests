@@ -1,5 +1,5 @@
 // Reads a printed plan, and checks every reason that it gives against the model's project.
-import ./analyst { World, input_name, number }
+import ./analyst { World, input_name, number, pattern_text }
 
 // `goals` are the outputs that the plan was narrowed to, if any.
 pub fn expect_true_causes(world: World, plan: Str, goals: [Int] = []) {
@@ -57,6 +57,10 @@ fn is_in_doubt(world: World, step: Int, file: Int) -> Bool {
 // All the differences between a step's record and the present, in the plan's words.
 fn changes(world: World, step: Int) -> List<Text> {
   var found = world.inputs(step).filter_map(file => input_change(world, step, file))
+  for file in world.new_matches(step) {
+    found.push("{input_name(step, file)} is new, and matches {pattern_text(step)}")
+  }
+
   if world.asked[step] is some(value) {
     found.push("n has changed from {world.last_runs[step].script.setting} to {value}")
   }
