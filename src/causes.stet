@@ -2,7 +2,7 @@
 import ./assessment { Assessment }
 import ./patterns { Match }
 import ./pipeline { reads_from }
-import ./steps { File, Setting, Step, has_read }
+import ./steps { File, Matches, Setting, Step, has_read }
 
 // A difference between a step's record and the present.
 pub type Change =
@@ -175,7 +175,8 @@ spec fn has_happened_to(found: Assessment, input: File, change: Change) -> Bool 
 }
 
 // The chain's change has happened to its first step, and it ends at the step at this position.
-// Each step on the way, named or skipped, is due and reads an output of the one before.
+// Each step on the way, named or skipped, is due and reads an output of the one before. A match
+// that it hasn't read won't do.
 spec fn leads_to(found: Assessment, chain: Chain, at: Int) -> Bool {
   leads_back(found, chain, at, 0)
 }
@@ -192,7 +193,7 @@ spec fn leads_back(found: Assessment, chain: Chain, at: Int, back: Int) -> Bool 
 
   (if 0 <= back < chain.latest.size { chain.latest[chain.latest.size - 1 - back] == step.name })
     and any maker in 0..at {
-      reads_from(step, found.pipeline.steps[maker], found.pipeline.links, found.pipeline.matches)
+      reads_from(step, found.pipeline.steps[maker], found.pipeline.links, Matches {})
         and leads_back(found, chain, maker, back + 1)
     }
 }

@@ -137,6 +137,10 @@ pub fn forget(name: Str) -> Text {
 }
 
 fn arrange(project: Project, steps: [Step]) -> Pipeline {
+  claim if succeeds {
+    last matches_now returned found and identical(result.matches, found)
+  }
+
   matches = matches_now(project, steps)
   unread = steps.flat_map(step => matches.new_to(step).map(found => found.file))
   Pipeline.of(steps, project.links(file_names(steps) + unread), matches)

@@ -70,7 +70,7 @@ pub proof fn current_means_unchanged(found: Assessment, at: Size, output: File) 
   claim is_as_recorded(found, output) and uses_what_it_recorded(found, found.pipeline.steps[at])
 }
 
-// Even if every output was edited by hand, so that none is labeled as stale.
+// The step is listed even if all its outputs were edited by hand, so that none is labeled as stale.
 pub proof fn an_unread_match_is_never_overlooked(found: Assessment, at: Size, output: File) {
   require is_output(found, at, output), not has_read_every_match(found, found.pipeline.steps[at])
   claim found.label(at, output) is not :current
