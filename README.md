@@ -78,12 +78,50 @@ $ stale plan
    then  stale record top --setting rows=3
 ```
 
+## Patterns
+
+If a script reads whatever is in a folder, record the pattern itself, so that a new file is noticed.
+**Quote it,** or the shell will expand it first.
+
+```console
+$ stale record merge --in merge.py --match 'raw/*.csv' --out all.csv
+Recorded merge.
+  match  raw/*.csv
+  in     merge.py
+  in     raw/jan.csv
+  out    all.csv
+$ cp ~/feb.csv raw/
+$ stale plan
+1 step to redo.
+
+1. merge (stale)
+   why   raw/feb.csv is new, and matches raw/*.csv
+   then  stale record merge
+```
+
+| In a pattern | It matches |
+|-|-|
+| `*` | Any run of characters within a name. |
+| `?` | One character. |
+| `**`, as a whole part | Any number of folders, even none. At the end, it's every file below. It doesn't enter symbolic links to folders. |
+| Anything else, even brackets | Itself. Case counts. |
+
+- Only files match, and links to files. The step's own outputs and .stale.json never do. No wildcard
+  matches the leading dot of a name.
+- A pattern is read from the working folder. It's refused if it has no wildcard, has `..` after one,
+  or matches nothing when you type it.
+- A later record keeps the patterns and matches them afresh. `--match` can be repeated, and replaces
+  all the patterns. `--in` replaces only the listed files, and `--no-match` drops the patterns and
+  their matches.
+- Another step's output that fits is a match even while it's deleted, or through a symbolic link.
+  The pattern's step depends on that step at once, without being recorded again.
+
 ## Commands
 
 | Command | What it does |
 |-|-|
 | `init` | Starts a project in this folder. The other commands work here and in any folder below. |
-| `record STEP --in FILE... --out FILE...` | Records a step that you've just run. It also takes `--setting NAME=VALUE`, any number of times, and `--command TEXT`. What you leave out is as it was last time. |
+| `record STEP --in FILE... --out FILE...` | Records a step that you've just run. It also takes `--match PATTERN` and `--setting NAME=VALUE`, any number of times, `--no-match` and `--command TEXT`. What you leave out is as it was last time. |
 | `set NAME=VALUE... [--step STEP]` | Changes settings, for every step that has them or for one. |
 | `status [--check] [FILE...]` | Labels every output. With `--check`, it exits with 1 unless all are current. |
 | `plan [FILE...]` | Lists the steps to redo, in order, with their chains of causes. |
@@ -94,14 +132,15 @@ Given some outputs, `status` and `plan` look only at their steps and the steps t
 A command that can't do what was asked exits with 2.
 
 In a record, the first bare word is the step's name, and has to come before `--in` and `--out`.
-`--command` and `--setting` each end the list of files before them, and another `--in` or `--out`
-goes on with its list. Any bare word after their value is refused, unless it's the step's name. So
-**quote a command or a value of several words,** as in `--command 'python clean.py'`.
+`--command`, `--setting`, `--match` and `--no-match` each end the list of files before them, and
+another `--in` or `--out` goes on with its list. Any bare word after one of those four and its value
+is refused, unless it's the step's name. So **quote a command or a value of several words,** as in
+`--command 'python clean.py'`.
 
 | Label | Meaning |
 |-|-|
 | edited by hand | Its contents aren't what its step was recorded as making. This outranks the rest. |
-| stale | It's missing, or one of its step's inputs or settings has changed. |
+| stale | It's missing, one of its step's inputs or settings has changed, or a pattern has a match that the step didn't read. |
 | possibly stale | Nothing that its step used is known to differ, but an earlier redo may change an input. |
 | current | None of those. |
 
@@ -117,13 +156,16 @@ and forget to record it, its new results look like hand edits.
   input or setting also changed, or was added or dropped.
 - A hard link to an output is a separate file, like a copy.
 - A file that can't be read stops the report, as does an output that has become a symbolic link to
-  its input or to another output.
+  its input or to another output. So does a folder that any step's pattern has to search, if it
+  can't be read.
+- A build of `stale` from before patterns ignores them, and drops them if it saves the records.
 
 ## What's proved, and what's only tested
 
 ### Proved
 
-These hold for any records and any fingerprints.
+These hold for any records, any fingerprints and any matches that the search finds. A new match is
+one of those that its step didn't read.
 
 A record's command line, once it's been split into options and bare words (src/arguments.stet):
 
@@ -136,12 +178,16 @@ The labels (src/promises.stet):
 
 - An output is current only if it, its step's inputs and its step's settings are all as recorded,
   and none of those inputs is a stale or possibly stale output.
-- If every file's fingerprint and every setting is as recorded, nothing is stale or needs redoing.
-- An output is current again as soon as it and all that its step used are as recorded, and the
-  generated inputs among them are current. That's what clears doubts after an identical result.
-- An output that wasn't edited by hand is stale exactly when a change is known: it's missing, or one
-  of its step's settings or inputs differs from the record. A missing source counts. A deleted input
-  doesn't, if another step makes it and last made just what was read.
+- While a step has a new match, none of its outputs is current, and it's on the redo list. Finding
+  the matches is only tested.
+- If every file's fingerprint and every setting is as recorded, and no match is new, nothing is
+  stale or needs redoing.
+- An output is current again as soon as it and all that its step used are as recorded, the generated
+  inputs among them are current, and its step has no new match. That's what clears doubts after an
+  identical result.
+- An output that wasn't edited by hand is stale exactly when a change is known: it's missing, its
+  step has a new match, or one of its step's settings or inputs differs from the record. A missing
+  source counts. A deleted input doesn't, if another step makes it and last made just what was read.
 - An output is possibly stale only if one of its inputs isn't current, and is made by a step on the
   redo list.
 - Naming outputs to `status` or `plan` keeps the steps that were found to make them, and every step
@@ -151,7 +197,7 @@ The labels (src/promises.stet):
 The redo list (src/promises.stet, src/pipeline.stet, src/plan.stet and src/causes.stet):
 
 - The step of each stale or possibly stale output is on the redo list. No step is on it twice, or
-  before a step that it depends on.
+  before a step that it depends on, whether for an input or for a new match.
 - Each output whose fingerprint differs from its record is labeled as edited by hand, and the redo
   list flags it before its step.
 - Each listed step has a cause, and each change that's given is a real difference from the record.
@@ -172,32 +218,33 @@ The records (src/commands.stet, src/project.stet and src/main.stet):
 ### Where the proofs stop
 
 They begin at the command line as it was split, the records as they were loaded, the fingerprints
-that were taken and the links that were followed. They end at the labels, lists and causes before
-those are put into words, and at the records as they're handed over to be saved. A rule about an
-answer holds if the command gets that far, so the proofs don't rule out a refusal or a crash. If a
-file is changed while a command runs, between the reads of two of its names, a cause may name the
-wrong kind of change.
+that were taken, the matches that were found and the links that were followed. They end at the
+labels, lists and causes before those are put into words, and at the records as they're handed over
+to be saved. A rule about an answer holds if the command gets that far, so the proofs don't rule out
+a refusal or a crash. If a file is changed while a command runs, between the reads of two of its
+names, a cause may name the wrong kind of change.
 
 ### Only tested
 
 - Taking fingerprints (so that a touch changes nothing), following links, and finding the step that
   makes a named output.
+- Reading a pattern, and finding and sorting its matches, including deleted outputs.
 - That `record` puts the right files and values in its own step's record, and that `set` reaches
   every step that it should.
 - That the plan gives all of a step's causes.
 - That a sound record is accepted.
 - That the records are loaded as they were saved, and are never lost or half written. That includes
   taking the right lock, and holding it until the save.
-- The rest of reading the command line: splitting it, finding the step's name, settings and command,
-  and which word a refusal names.
+- The rest of reading the command line: splitting it, finding the step's name, patterns, settings and
+  command, and which word a refusal names.
 - The printed text and the exit codes, including the warning from `record`, and that the plan's
   `stale record` works as it's printed.
 
 The tests compare `status`, `plan` and `show` with a separate model on generated histories of four
 steps. In those the analyst edits and deletes files, changes settings, forgets steps, changes their
-lists of files, records old values, reads through a link, and names outputs. Other tests run two
-commands at once, cut the power during saves, and run the built program on 20,000 steps and on a
-file of 1 GB.
+lists of files and their patterns, adds matches, records old values, reads through a link, and names
+outputs. Other tests run two commands at once, cut the power during saves, and run the built program
+on 20,000 steps, on 50,000 matches and on a file of 1 GB.
 
 ### Checked at run time
 

@@ -864,7 +864,8 @@ test "a step's old output is no match once it's deleted and dropped" with scenar
 
 const sample_records: [u8] = embed "sample_records.json"
 
-// This has every part of the format, so that a thorough run can damage each.
+// This was saved before there were patterns. With the next sample, it has every part of the format,
+// so that a thorough run can damage each.
 test "records that were saved earlier are read" with scenarios {
   files: List<(Str, [u8])> = [(".stale.json", sample_records), ("raw", "1"), ("clean", "2")]
   scenarios.run(main, autostart: false, files: files, () => {
@@ -881,6 +882,25 @@ test "records that were saved earlier are read" with scenarios {
          why   year has changed from 2025 to 2026 -> cleaning -> clean may change
          why   tables/summary is missing
          then  stale record summing
+      """
+  })
+}
+
+const sample_patterns: [u8] = embed "sample_patterns.json"
+
+test "patterns that were saved earlier are matched afresh" with scenarios {
+  files: List<(Str, [u8])> = [
+    (".stale.json", sample_patterns),
+    ("raw/new/feb.csv", "1"),
+    ("all.csv", "2"),
+  ]
+  scenarios.run(main, autostart: false, files: files, () => {
+    expect stale("record merge") == """
+      Recorded merge.
+        match  raw/**/*.csv
+        in     raw/new/feb.csv  added
+        in     raw/jan.csv      no longer listed
+        out    all.csv          identical
       """
   })
 }

@@ -1,5 +1,5 @@
 #!/bin/sh
-# Runs each command on a chain of 20,000 steps, and on a file of 1 GB.
+# Runs each command on a chain of 20,000 steps, on 50,000 matches, and on a file of 1 GB.
 set -eu
 
 # The records are written directly, last step first. Every file is empty.
@@ -34,9 +34,19 @@ grep -q '^   why   f0 has changed -> s1 -> (19993 more) -> s19995 .* -> f19999 m
 "$PROGRAM" record wide --in f* --out expected > out
 "$PROGRAM" status --check > out
 
+# A pattern with very many matches, and then one more.
+mkdir raw
+seq 50000 | sed 's|.*|raw/&.csv|' | xargs touch
+"$PROGRAM" record wide --in --match 'raw/**/*.csv' > out
+[ "$(grep -c ' added$' out)" = 50000 ]
+"$PROGRAM" status --check > out
+touch raw/late.csv
+"$PROGRAM" plan > out
+[ "$(grep why out)" = '   why   raw/late.csv is new, and matches raw/**/*.csv' ]
+
 # A change in the last byte of a large file is seen.
 dd if=/dev/null of=big bs=1 seek=1000000000 2> /dev/null
-"$PROGRAM" record wide --in big > out
+"$PROGRAM" record wide --in big --no-match > out
 printf x | dd of=big bs=1 seek=999999999 conv=notrunc 2> /dev/null
 "$PROGRAM" plan expected > out
 grep -q 'big has changed' out
