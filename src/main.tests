@@ -788,7 +788,9 @@ test "a folder that can't be read stops the command, if it has to be searched" w
       expect_refusal(command, "/here/raw/old: access is denied")
     }
 
-    _ = stale("record chart --match 'raw/*'")
+    write_file("docs/a.md", "")
+    make_link("../raw/old/deeper", "docs/private")
+    _ = stale("record chart --match 'raw/*' --match 'docs/**/*.md'")
     expect stale("plan") == "Nothing to redo."
   })
 }

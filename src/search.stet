@@ -60,15 +60,14 @@ fn Search.files(edit self, pattern: Pattern) -> List<Place> {
   while pending.pop() is some((folder, at)) {
     if not seen.add((folder.spelled, at)) { continue }  // A second ** gives many ways to get here.
 
-    if parts[at] == any_folders { pending.push((folder, at + 1)) }
+    is_any_depth = parts[at] == any_folders
+    if is_any_depth { pending.push((folder, at + 1)) }
     for name in @names(folder, parts[at]) {
-      entry = @entry(folder, name) else continue
+      entry = @entry(folder, name, follows_links: not is_any_depth) else continue
       if at == parts.size - 1 {
         if entry.is_file { files.push(entry.place) }
-      } else if parts[at] == any_folders {
-        if entry.is_folder and not entry.is_link { pending.push((entry.place, at)) }
       } else if entry.is_folder {
-        pending.push((entry.place, at + 1))
+        pending.push((entry.place, if is_any_depth { at } else { at + 1 }))
       }
     }
   }
@@ -93,15 +92,16 @@ fn Search.listing(self, folder: Place) -> List<Text> {
 
 // A link counts as what it leads to. A name is both a file and a folder if it's one of them now,
 // and a deleted output needs it to be the other.
-data Entry { place: Place, is_file: Bool, is_folder: Bool, is_link: Bool }
+data Entry { place: Place, is_file: Bool, is_folder: Bool }
 
-// Returns none for a loop of links, which io reports as invalid.
-fn Search.entry(self, folder: Place, name: Str) -> Entry? {
+// Returns none for a link that isn't to be followed, or a loop of links, which io reports as
+// invalid.
+fn Search.entry(self, folder: Place, name: Str, follows_links: Bool) -> Entry? {
   var place = Place { spelled: join(folder.spelled, name), real: join(folder.real, name) }
   at = path(place.spelled)
   var stat = io.stat_no_follow(at) catch io.Error { reason: :not_folder, .. } { none }
-  is_link = stat?.kind == :link
-  if is_link {
+  if stat?.kind == :link {
+    if not follows_links { return none }
     stat = io.stat(at) catch io.Error { reason: :invalid, .. } { return none }
     place.real = resolved(place.spelled) catch io.Error { reason: :invalid, .. } { return none }
   }
@@ -112,6 +112,5 @@ fn Search.entry(self, folder: Place, name: Str) -> Entry? {
     place,
     is_file: stat?.kind == :file or @deleted.has(place.real),
     is_folder: stat?.kind == :folder or @toward_deleted.has(place.real),
-    is_link,
   }
 }
