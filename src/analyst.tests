@@ -147,6 +147,10 @@ fn World.run(edit self, step: Int, script: Script) -> Bool {
   for file in inputs { total += @files[file] else return false }
   for file in script.outputs { @files[file] = total % (2 + file % 2) }
 
+  // A pattern needs a match only when it's typed, and not when it's kept from the last record.
+  is_kept = @steps().has(step) and @last_runs[step].script.has_pattern
+  if script.has_pattern and not is_kept and @matches(step, script).is_empty() { return false }
+
   var after = copy self
   after.last_runs[step] = Run { script, inputs, files: @files }
   if @asked[step] == script.setting { after.asked[step] = none }
