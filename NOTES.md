@@ -39,6 +39,10 @@
   be tracked, so list their files or give a pattern.
 - A pattern's `.` parts and its doubled or final slashes are dropped, as in a file's name. Patterns
   are distinct if they differ after that, from the project's top.
+- Matches follow the listed inputs, sorted by their paths' bytes, with each name once. New ones are
+  causes in that order, after the inputs that differ, and each names the first pattern that fits.
+- Another step's deleted output is a match, so the pattern's step is stale if it never read it, and
+  can't be recorded until it's back. A missing folder has no other matches.
 - A match has the name by which its pattern reached it, and is new unless the step read that name.
   So a new link to a file that the step already read is a new match.
 - A pipe, a device, a loop of links or a broken link is no match, unless the link leads to another
@@ -49,7 +53,7 @@
 - `record`, `status`, `plan` and `show` search for every step's patterns, since any match may be a
   link to an output. So a folder that can't be searched stops even a command about other steps.
 - A record is refused if two steps would make the same file, or a step would depend on itself. That
-  includes a script that rewrites its input in place.
+  includes a script that rewrites its input in place, and a loop through any step's pattern.
 - .stale.json can't be an input or an output, by that name or through symbolic links.
 - A record with several words out of place is refused for the first. But an unknown or repeated
   option, an empty word or a lone `-` is reported ahead of those, even in an unquoted command.
