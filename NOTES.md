@@ -1,13 +1,9 @@
 # Notes
 
 ## Open questions about the spec
-- Should a new match that another step may remake also get a "may change" row in the plan? For now
-  it has one cause, "is new", just as a changed input has only its change. Its maker still comes
-  first, and casts doubt through it once it's been read.
-- Should `**` reach another step's output that's behind a symbolic link to a folder? For now it
-  doesn't, as for any other file. Any other part of a pattern goes through such a link.
-- Should `*.csv` match a file called `.csv`, where the `*` would stand for nothing? For now it
-  doesn't, as in a shell: a name that starts with a dot needs a part that starts with one.
+- Should `next` really print just the entry when that step's output was edited by hand? Its ticket
+  says so, but redoing the step would overwrite the edit with no warning, against SPEC.md and rule 4.
+  For now the rule wins: the plan's warnings about that step's own outputs come before the entry.
 
 ## Rules that must always hold
 1. An output is never called current if it, an input or a setting differs from the record, or if it
@@ -21,6 +17,8 @@
    `--in` or `--out`.
 8. A record that's refused leaves my records exactly as they were.
 9. An output is never current while one of its step's patterns has a match that the step didn't read.
+10. `next` gives the step that `plan` lists first for the same files, with the same causes.
+11. `next` says "Nothing to redo." only when the redo list is empty.
 
 ## Other rules that a user would notice
 - A hand edit alone doesn't put its step on the redo list, since redoing the step would only destroy
@@ -28,19 +26,24 @@
 - A setting is out of date only when the analyst says so, with `stale set`. Settings that live in a
   file are tracked by making that file an input.
 - The redo list has only the steps that need redoing, or may, and not the current ones.
+- `next` flags no hand edit to another step's output, and none when there's nothing to redo.
 - `record` doesn't ask before it takes an output that's labeled as edited by hand, since it can't
   tell an edit from a new run.
 - A hard link to an output is a separate file, so what's made from it can be current while the
   output is stale.
 - A record is refused if an output is a symbolic link to the step's input, or to another output. If
-  such a link is made later, `status`, `plan` and `show` stop until it's undone or the step's record
-  is mended.
+  such a link is made later, `status`, `plan`, `next` and `show` stop until it's undone or the step's
+  record is mended.
 - A step needs at least one output, and its files have to exist when it's recorded. Folders can't
   be tracked, so list their files or give a pattern.
 - A pattern's `.` parts and its doubled or final slashes are dropped, as in a file's name. Patterns
   are distinct if they differ after that, from the project's top.
 - Matches follow the listed inputs, sorted by their paths' bytes, with each name once. New ones are
   causes in that order, after the inputs that differ, and each names the first pattern that fits.
+- A new match has the one cause, "is new", even if another step may remake it. That step still comes
+  first, and casts doubt through the match once it's been read.
+- `**` doesn't enter a linked folder, even to reach another step's output. Every other part does.
+- `*.csv` doesn't match a file called `.csv`: a name that starts with a dot needs a part that does.
 - Another step's deleted output is a match, so the pattern's step is stale if it never read it, and
   can't be recorded until it's back. A missing folder has no other matches.
 - A match has the name by which its pattern reached it, and is new unless the step read that name.
@@ -50,8 +53,8 @@
 - A file that's both listed and matched counts as listed. It outlasts `--no-match`, and has to exist.
 - Each pattern that's typed needs a match, even if the step already had that pattern. A file that's
   also listed, or that another pattern matches too, will do.
-- `record`, `status`, `plan` and `show` search for every step's patterns, since any match may be a
-  link to an output. So a folder that can't be searched stops even a command about other steps.
+- `record`, `status`, `plan`, `next` and `show` search for every step's patterns, since any match may
+  be a link to an output. So a folder that can't be searched stops even a command about other steps.
 - A record is refused if two steps would make the same file, or a step would depend on itself. That
   includes a script that rewrites its input in place, and a loop through any step's pattern.
 - .stale.json can't be an input or an output, by that name or through symbolic links.
