@@ -10,6 +10,7 @@ pub type Request =
   // label each output current, stale, possibly stale or edited by hand
   | status(file: List<cli.File>, Checking)
   | plan(file: List<cli.File>)  // list the steps to redo, in order, and say why
+  | next(file: List<cli.File>)  // print just the first step to redo, and say why
   | show(file: List<cli.File>)  // print the inputs and settings that produced each output
   | forget(step: Text)          // drop a step's record, and leave its files alone
 

@@ -110,6 +110,12 @@ pub fn plan(files: [cli.File]) -> Text {
   report.plan(assess(files))
 }
 
+pub fn next(files: [cli.File]) -> Text {
+  claim never uses files except [files.read]
+
+  report.next(assess(files))
+}
+
 pub fn show(files: [cli.File]) -> Text {
   claim never uses files except [files.read]
 

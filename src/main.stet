@@ -30,6 +30,7 @@ fn run(request: Request) -> u8 {
       if checking.check and not is_current { return 1 }
     }
     :plan(files) => print(commands.plan(files))
+    :next(files) => print(commands.next(files))
     :show(files) => print(commands.show(files))
     :forget(step) => print(commands.forget(step))
   }

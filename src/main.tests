@@ -601,6 +601,88 @@ test "naming an output narrows status and plan to what it depends on" with scena
   })
 }
 
+test "next gives the first step's entry, and counts the steps after it" with scenarios {
+  in_project(() => {
+    for name in ["table", "index", "docs/a.md"] { write_file(name, "1") }
+    _ = stale("record chart -i clean -o chart -s rows=2 -c 'python chart.py --rows 2'")
+    _ = stale("record table -i clean -o table")
+    _ = stale("record clean -i raw -o clean -c 'python clean.py'")
+    _ = stale("record index --match 'docs/*.md' -o index")
+    expect run_command("next") == CommandResult { exit_code: 0, stdout: "Nothing to redo.\n" }
+
+    write_file("raw", "new")
+    expect stale("next") == """
+      clean (stale)
+         why   raw has changed
+         run   python clean.py
+         then  stale record clean
+
+      2 more steps after that.
+      """
+
+    for name in ["docs/b.md", "docs/c.md"] { write_file(name, "2") }
+    expect stale("next index") == """
+      index (stale)
+         why   docs/b.md is new, and matches docs/*.md
+         why   docs/c.md is new, and matches docs/*.md
+         then  stale record index
+      """
+
+    expect stale("record clean").ends_with("No change for: chart, table")
+    _ = stale("set rows=3")
+    expect stale("next") == """
+      chart (stale)
+         why   rows has changed from 2 to 3
+         adapt python chart.py --rows 2
+         then  stale record chart --setting rows=3
+
+      1 more step after that.
+      """
+    expect stale("next table") == "Nothing to redo."
+    expect_refusal("next raw", "no step makes raw")
+  })
+}
+
+test "next flags each hand edit that its step would overwrite" with scenarios {
+  in_analysis(() => {
+    _ = stale("record cleaning -o clean style")
+    for name in ["raw", "clean", "style", "chart"] { write_file(name, "new") }
+    expect stale("next") == """
+      !  clean was edited by hand. Copy it somewhere safe first: redoing cleaning will overwrite it.
+
+      !  style was edited by hand. Copy it somewhere safe first: redoing cleaning will overwrite it.
+
+      cleaning (stale)
+         why   raw has changed
+         run   python clean.py
+         then  stale record cleaning
+
+      2 more steps after that.
+      """
+  })
+}
+
+test "next leaves out a hand edit whose step it doesn't recommend" with scenarios {
+  in_analysis(() => {
+    write_file("chart", "retouched")
+    expect stale("next") == "Nothing to redo."
+    write_file("clean", "fixed a typo")
+    expect stale("next") == """
+      summing (stale)
+         why   clean was edited by hand
+         then  stale record summing
+
+      1 more step after that.
+      """
+  })
+}
+
+test "the help lists next just after plan" with scenarios {
+  in_project(() => {
+    expect stale("--help").contains("in order, and say why\n  next [FILE...] ")
+  })
+}
+
 test "show says what produced an output" with scenarios {
   in_analysis(() => {
     _ = stale("record cleaning -s year=2025")
@@ -631,7 +713,7 @@ test "a forgotten step's outputs become sources" with scenarios {
 
 test "an empty project says how to begin" with scenarios {
   in_project(() => {
-    expect stale(each("status", "plan", "show")).starts_with("Nothing is recorded yet.")
+    expect stale(each("status", "plan", "next", "show")).starts_with("Nothing is recorded yet.")
   })
 }
 

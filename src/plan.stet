@@ -31,6 +31,22 @@ pub fn advise(assessment: Assessment) -> List<Advice> {
   advice
 }
 
+// The first step on the redo list, those of its outputs that were edited by hand, and how many
+// steps come after it.
+pub data NextStep { at: Size, edited: List<Text>, steps_after: Int }
+
+// Returns none if the redo list is empty.
+pub fn next_step(assessment: Assessment) -> NextStep? {
+  at = try assessment.verdicts.find_where(verdict => verdict.is_due())
+  outputs = assessment.pipeline.steps[at].outputs
+  edited = outputs.filter(output => assessment.label(at, output) is :edited)
+  NextStep {
+    at,
+    edited: edited.map(output => output.name),
+    steps_after: assessment.verdicts.count(verdict => verdict.is_due()) - 1,
+  }
+}
+
 // The advice is to redo just those of the first `count` steps that are due.
 spec fn lists_due_steps(assessment: Assessment, advice: [Advice], count: Int) -> Bool {
   (every item in advice {

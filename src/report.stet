@@ -6,7 +6,7 @@ import unicode
 import ./assessment { Assessment, Label, Labeled, Verdict }
 import ./causes { Cause, Change, explain }
 import ./pipeline { Reader }
-import ./plan { advise }
+import ./plan { advise, next_step }
 import ./steps { Command, File, Setting, Step }
 
 // Says what was recorded, and how it compares with the step's last record.
@@ -109,6 +109,8 @@ pub fn status(outputs: [Labeled]) -> Text {
   unicode.format_table(rows, []) + "\n" + line("{counts.join(", ")}.")
 }
 
+const nothing_to_redo = "Nothing to redo."
+
 pub fn plan(assessment: Assessment) -> Text {
   steps = assessment.pipeline.steps
   if steps.is_empty() { return line(nothing_recorded) }
@@ -120,7 +122,7 @@ pub fn plan(assessment: Assessment) -> Text {
       :flag_edit(at, file) => printed += edit_warning(file, steps[at], assessment.verdicts[at])
       :redo(at) => {
         number += 1
-        printed += redo_entry(number, steps[at], assessment.verdicts[at], explained[at])
+        printed += "{number}. " + redo_entry(steps[at], assessment.verdicts[at], explained[at])
       }
     }
   }
@@ -128,10 +130,25 @@ pub fn plan(assessment: Assessment) -> Text {
   printed
 }
 
+// The plan's first entry. Its step's hand edits are still flagged, since a redo would destroy them.
+pub fn next(assessment: Assessment) -> Text {
+  if assessment.pipeline.steps.is_empty() { return line(nothing_recorded) }
+  first = next_step(assessment) else return line(nothing_to_redo)
+  step = assessment.pipeline.steps[first.at]
+  verdict = assessment.verdicts[first.at]
+  var paragraphs = first.edited.map(file => edit_warning(file, step, verdict))
+  paragraphs.push(redo_entry(step, verdict, explain(assessment)[first.at]))
+  if first.steps_after > 0 {
+    paragraphs.push(line("{first.steps_after.with_noun("more step", "more steps")} after that."))
+  }
+
+  paragraphs.join("\n")
+}
+
 fn headline(verdicts: [Verdict]) -> Text {
   due = verdicts.count(verdict => verdict.is_due())
   doubted = due - verdicts.count(verdict => verdict.must_redo())
-  if due == 0 { return "Nothing to redo." }
+  if due == 0 { return nothing_to_redo }
   total = "{due.with_noun("step", "steps")} to redo"
   if doubted == 0 { "{total}." } else { "{total}, of which {doubted} may turn out not to need it." }
 }
@@ -146,9 +163,9 @@ fn edit_warning(file: Str, step: Step, verdict: Verdict) -> Text {
   line("!  {file} was edited by hand. {consequence}")
 }
 
-fn redo_entry(number: Int, step: Step, verdict: Verdict, causes: [Cause]) -> Text {
+fn redo_entry(step: Step, verdict: Verdict, causes: [Cause]) -> Text {
   label = if verdict.must_redo() { Label.stale } else { Label.possibly_stale }
-  var entry = line("{number}. {step.name} ({label.words})")
+  var entry = line("{step.name} ({label.words})")
   for cause in causes { entry += detail("why", cause_text(cause)) }
 
   // The recorded command may spell out a setting's old value.
