@@ -27,6 +27,7 @@
   file are tracked by making that file an input.
 - The redo list has only the steps that need redoing, or may, and not the current ones.
 - `next` flags no hand edit to another step's output, and none when there's nothing to redo.
+- The counts of steps in `plan`'s headline and after `next`'s entry have commas, as in 19,999.
 - `record` doesn't ask before it takes an output that's labeled as edited by hand, since it can't
   tell an edit from a new run.
 - A hard link to an output is a separate file, so what's made from it can be current while the

@@ -1085,8 +1085,27 @@ fn recommended(line: Str) -> StepNumber? {
   StepNumber.of(try (try line.cut_text(". s").1).cut(' ').0.to_int())
 }
 
-// Checks status and plan, when they're asked about these outputs, or about all if there are none.
-// A second output is named through the link.
+// What next should print, cut from the plan's text. `listed` has that plan's steps, in order.
+fn first_of_plan(world: World, plan: Str, listed: [Int]) -> Text {
+  first = listed.first()
+    else return if world.steps().is_empty() { plan } else { "Nothing to redo." }
+  paragraphs = plan.split_text("\n\n").list()
+  warnings = paragraphs.filter(paragraph => {
+    world.outputs(first).any(file => paragraph.starts_with("!  f{file} "))
+  })
+
+  entry = paragraphs.first_where(each => each.starts_with("1. ")) else panic("a step is listed")
+  count = match listed.size - 1 {
+    0 => ""
+    1 => "\n\n1 more step after that."
+    more => "\n\n{more} more steps after that."
+  }
+
+  (warnings + [entry.trim_prefix("1. ")]).join("\n\n") + count
+}
+
+// Checks status, plan and next, when they're asked about these outputs, or about all if there are
+// none. A second output is named through the link.
 fn expect_agreement(world: World, goals: [Int] = []) {
   steps = world.behind(goals)
   outputs = steps.flat_map(step => world.outputs(step))
@@ -1125,6 +1144,7 @@ fn expect_agreement(world: World, goals: [Int] = []) {
   expect listed.sorted() == steps.filter(step => world.is_due(step))
   edited = outputs.filter(file => world.label(file) == "edited by hand")
   expect flagged.sorted() == edited.map(file => "f{file}").sorted()
+  expect stale("next {named}") == first_of_plan(world, plan, listed)
 }
 
 // How the SHA-256 digests of "0", "1" and "2" begin.
@@ -1150,7 +1170,7 @@ fn expect_same_records(world: World) {
   expect shown.sorted() == expected
 }
 
-test "status, plan and show agree with the model, whatever the analyst does" (
+test "status, plan, next and show agree with the model, whatever the analyst does" (
   reads: Reads,
   events: List<Event>,
 ) with scenarios {
@@ -1166,7 +1186,7 @@ test "status, plan and show agree with the model, whatever the analyst does" (
 }
 
 // The model's labels are those of the whole project, so narrowing can't change one unnoticed.
-test "status and plan agree with the model, whichever outputs are named" (
+test "status, plan and next agree with the model, whichever outputs are named" (
   reads: Reads,
   events: List<Event>,
   other: FileNumber,
@@ -1178,6 +1198,7 @@ test "status and plan agree with the model, whichever outputs are named" (
     for file in 0..file_count {
       if world.maker(file) is none {
         expect_refusal("status f{file}", "no step makes f{file}")
+        expect_refusal("next f{file}", "no step makes f{file}")
         continue
       }
 

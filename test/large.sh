@@ -24,6 +24,9 @@ echo changed > f0
 seq "$steps" | sed 's/^/s/' > expected
 awk '$1 == "then" { print $4 }' out | cmp - expected
 grep -q '^   why   f0 has changed -> s1 -> (19993 more) -> s19995 .* -> f19999 may change$' out
+"$PROGRAM" next "f$steps" > out
+printf '%s\n' 's1 (stale)' '   why   f0 has changed' '   then  stale record s1' '' \
+  '19,999 more steps after that.' | cmp - out
 "$PROGRAM" show > out
 "$PROGRAM" record s1 --setting n=1 > out
 "$PROGRAM" set n=1 > out
@@ -43,6 +46,8 @@ seq 50000 | sed 's|.*|raw/&.csv|' | xargs touch
 touch raw/late.csv
 "$PROGRAM" plan > out
 [ "$(grep why out)" = '   why   raw/late.csv is new, and matches raw/**/*.csv' ]
+"$PROGRAM" next > first
+sed '1,2d; s/^1\. //' out | cmp - first
 
 # A change in the last byte of a large file is seen.
 dd if=/dev/null of=big bs=1 seek=1000000000 2> /dev/null

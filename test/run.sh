@@ -48,6 +48,12 @@ rm chart.svg
 expect_exit 0 "$PROGRAM" plan
 expect_text out 'cd    figures'
 
+# next takes an output's name from the working folder too.
+expect_exit 0 "$PROGRAM" next chart.svg
+expect_text out 'why   figures/chart.svg is missing'
+expect_text out 'cd    figures'
+expect_exit 2 "$PROGRAM" next figures/chart.svg
+
 # cd would take a folder's leading dash for an option.
 touch chart.svg
 mkdir ../-old
