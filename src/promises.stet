@@ -2,7 +2,7 @@
 // rule is proved for every pipeline and every state of its files.
 import ./assessment { Assessment }
 import ./pipeline { Pipeline, is_part_of, reads_from }
-import ./plan { advise }
+import ./plan { advise, next_step }
 import ./steps { File, Step }
 
 spec fn is_as_recorded(found: Assessment, file: File) -> Bool {
@@ -180,6 +180,32 @@ pub proof fn steps_are_listed_once_and_in_order(found: Assessment, earlier: Size
     steps[first].name != steps[second].name
       and not reads_from(steps[first], steps[second], found.pipeline.links, found.pipeline.matches)
   }
+}
+
+pub proof fn next_is_first_on_the_list(found: Assessment) {
+  spec advice = advise(found)
+  claim match next_step(found) {
+    none => every item in advice { item is not :redo(_) }
+    some(first) => any position in 0..advice.size {
+      advice[position] == :redo(first.at)
+        and every earlier in 0..position { advice[earlier] is not :redo(_) }
+    }
+  }
+}
+
+pub proof fn nothing_is_next_only_if_nothing_is_stale(found: Assessment, at: Size, output: File) {
+  require is_output(found, at, output), next_step(found) is none
+  claim found.label(at, output) is :current | :edited
+}
+
+// So she can redo it at once, without waiting for another step.
+pub proof fn next_is_never_a_mere_doubt(found: Assessment) {
+  claim if next_step(found) is some(first) { not found.verdicts[first.at].is_doubted }
+}
+
+pub proof fn next_never_hides_an_edit_in_its_way(found: Assessment, at: Size, output: File) {
+  require is_output(found, at, output), has_other_contents(found, output)
+  claim if next_step(found) is some(first) and first.at == at { first.edited.has(output.name) }
 }
 
 // `status FILE` and `plan FILE` assess a part of the pipeline, and read only that part's files.
