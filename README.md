@@ -49,6 +49,18 @@ $ stale plan
    then  stale record top
 ```
 
+To work through a long list, ask for just its first step after each record.
+
+```console
+$ stale next
+clean (stale)
+   why   raw.txt has changed
+   run   sort raw.txt > clean.txt
+   then  stale record clean
+
+1 more step after that.
+```
+
 Here the redone step gives an identical result, which clears the doubt about `top`.
 
 ```console
@@ -125,11 +137,12 @@ $ stale plan
 | `set NAME=VALUE... [--step STEP]` | Changes settings, for every step that has them or for one. |
 | `status [--check] [FILE...]` | Labels every output. With `--check`, it exits with 1 unless all are current. |
 | `plan [FILE...]` | Lists the steps to redo, in order, with their chains of causes. |
+| `next [FILE...]` | Prints just the plan's first step, and counts the rest. If that step would overwrite a hand edit, the plan's warning comes first. |
 | `show [FILE...]` | Prints the inputs and settings that produced each output. |
 | `forget STEP` | Drops a step's record, and leaves its files alone. |
 
-Given some outputs, `status` and `plan` look only at their steps and the steps that those depend on.
-A command that can't do what was asked exits with 2.
+Given some outputs, `status`, `plan` and `next` look only at their steps and the steps that those
+depend on. A command that can't do what was asked exits with 2.
 
 In a record, the first bare word is the step's name, and has to come before `--in` and `--out`.
 `--command`, `--setting`, `--match` and `--no-match` each end the list of files before them, and
@@ -190,8 +203,8 @@ The labels (src/promises.stet):
   source counts. A deleted input doesn't, if another step makes it and last made just what was read.
 - An output is possibly stale only if one of its inputs isn't current, and is made by a step on the
   redo list.
-- Naming outputs to `status` or `plan` keeps the steps that were found to make them, and every step
-  that those depend on. Each kept output has the label that it has in the whole project, and each
+- Naming outputs to `status`, `plan` or `next` keeps the steps that were found to make them, and every
+  step that those depend on. Each kept output has the label that it has in the whole project, and each
   kept step is on the redo list just if it would be there.
 
 The redo list (src/promises.stet, src/pipeline.stet, src/plan.stet and src/causes.stet):
@@ -204,13 +217,17 @@ The redo list (src/promises.stet, src/pipeline.stet, src/plan.stet and src/cause
 - A chain starts at a real change to its first step, and ends at the step that makes the input in
   doubt. Each step on it, named or only counted, is on the redo list and reads an output of the one
   before.
+- `next` picks the first step on the redo list, and none of that step's inputs is in doubt. Each of
+  its outputs whose fingerprint differs from its record is among the edits to flag.
+- `next` finds nothing to redo only if the list is empty, and then no output is stale or possibly
+  stale.
 
 The records (src/commands.stet, src/project.stet and src/main.stet):
 
 - `record` and `forget` don't lose, change or add the record of any step but the one that's named.
 - `set` changes nothing but wanted values: only in the chosen steps, and only to what was typed for
   that setting.
-- None of the three succeeds without saving, and `status`, `plan` and `show` write to no file.
+- None of the three succeeds without saving, and `status`, `plan`, `next` and `show` write to no file.
 - A record that's refused never begins to save. Nor does one whose files can't be read.
 - The records that a command changes are loaded only after a lock has been taken.
 - Only the two functions that save the records write to the disk, apart from taking the lock.
@@ -232,6 +249,8 @@ names, a cause may name the wrong kind of change.
 - That `record` puts the right files and values in its own step's record, and that `set` reaches
   every step that it should.
 - That the plan gives all of a step's causes.
+- That `next` prints the same entry and causes as `plan` does for the same files, flags no other
+  outputs, and counts the remaining steps correctly.
 - That a sound record is accepted.
 - That the records are loaded as they were saved, and are never lost or half written. That includes
   taking the right lock, and holding it until the save.
@@ -243,11 +262,12 @@ names, a cause may name the wrong kind of change.
 The tests compare `status`, `plan` and `show` with a separate model on generated histories of four
 steps. In those the analyst edits and deletes files, changes settings, forgets steps, changes their
 lists of files and their patterns, adds matches, records old values, reads through a link, and names
-outputs. Other tests run two commands at once, cut the power during saves, and run the built program
-on 20,000 steps, on 50,000 matches and on a file of 1 GB.
+outputs. Each of those plans is also compared with what `next` prints. Other tests run two commands
+at once, cut the power during saves, and run the built program on 20,000 steps, on 50,000 matches
+and on a file of 1 GB.
 
 ### Checked at run time
 
-`record`, `status`, `plan` and `show` stop if two steps make one file, or if a step depends on
-itself. `record` also checks that its files exist, and that none of them is .stale.json, by that
+`record`, `status`, `plan`, `next` and `show` stop if two steps make one file, or if a step depends
+on itself. `record` also checks that its files exist, and that none of them is .stale.json, by that
 name or through symbolic links.
