@@ -177,35 +177,33 @@ and forget to record it, its new results look like hand edits.
 
 ### Proved
 
-These hold for any records, any fingerprints and any matches that the search finds. A new match is
-one of those that its step didn't read.
+These hold for any records, any fingerprints and any matches that the search finds. A *new match* is
+a file that the search finds for a step's pattern, and that the step didn't read. A setting differs
+from the record only when `stale set` has asked for another value.
 
 A record's command line, once it's been split into options and bare words (src/arguments.stet):
 
-- The list of inputs that's read from it is exactly the words that follow an `--in` with nothing but
-  other files between, in order. The same goes for outputs and `--out`.
-- Given a step's name, reading those lists is refused exactly when some other bare word is in
-  neither of them.
+- The files that are taken as inputs are exactly the words between each `--in` and the next option,
+  in order. The same goes for outputs and `--out`.
+- Those lists are refused exactly when a bare word, other than the step's name, is in neither.
 
 The labels (src/promises.stet):
 
 - An output is current only if it, its step's inputs and its step's settings are all as recorded,
   and none of those inputs is a stale or possibly stale output.
-- While a step has a new match, none of its outputs is current, and it's on the redo list. Finding
-  the matches is only tested.
+- While a step has a new match, none of its outputs is current, and it's on the redo list.
 - If every file's fingerprint and every setting is as recorded, and no match is new, nothing is
   stale or needs redoing.
-- An output is current again as soon as it and all that its step used are as recorded, the generated
-  inputs among them are current, and its step has no new match. That's what clears doubts after an
-  identical result.
+- An output is current again as soon as it and all that its step used are as recorded, any inputs
+  that other steps make are current, and its step has no new match. That's what clears doubts after
+  an identical result.
 - An output that wasn't edited by hand is stale exactly when a change is known: it's missing, its
   step has a new match, or one of its step's settings or inputs differs from the record. A missing
-  source counts. A deleted input doesn't, if another step makes it and last made just what was read.
+  input counts as a change, unless it's a deleted output whose step last made just what was read.
 - An output is possibly stale only if one of its inputs isn't current, and is made by a step on the
   redo list.
-- Naming outputs to `status`, `plan` or `next` keeps the steps that were found to make them, and every
-  step that those depend on. Each kept output has the label that it has in the whole project, and each
-  kept step is on the redo list just if it would be there.
+- If you name outputs to `status`, `plan` or `next`, it looks at their steps and at every step that
+  those depend on. Naming them changes no label, and doesn't change which of those steps need redoing.
 
 The redo list (src/promises.stet, src/pipeline.stet, src/plan.stet and src/causes.stet):
 
@@ -217,8 +215,8 @@ The redo list (src/promises.stet, src/pipeline.stet, src/plan.stet and src/cause
 - A chain starts at a real change to its first step, and ends at the step that makes the input in
   doubt. Each step on it, named or only counted, is on the redo list and reads an output of the one
   before.
-- `next` picks the first step on the redo list, and none of that step's inputs is in doubt. Each of
-  its outputs whose fingerprint differs from its record is among the edits to flag.
+- `next` picks the first step on the redo list, and none of that step's inputs is in doubt. It finds
+  every hand edit to that step's outputs.
 - `next` finds nothing to redo only if the list is empty, and then no output is stale or possibly
   stale.
 
@@ -228,30 +226,34 @@ The records (src/commands.stet, src/project.stet and src/main.stet):
 - `set` changes nothing but wanted values: only in the chosen steps, and only to what was typed for
   that setting.
 - None of the three succeeds without saving, and `status`, `plan`, `next` and `show` write to no file.
-- A record that's refused never begins to save. Nor does one whose files can't be read.
+- If `record` refuses a step, or stops at a file that it can't read, it hasn't begun to save.
 - The records that a command changes are loaded only after a lock has been taken.
-- Only the two functions that save the records write to the disk, apart from taking the lock.
+- Only the two functions that save the records write to the disk, apart from taking the lock. That
+  they write to .stale.json, and to none of your files, is only tested.
 
 ### Where the proofs stop
 
-They begin at the command line as it was split, the records as they were loaded, the fingerprints
-that were taken, the matches that were found and the links that were followed. They end at the
-labels, lists and causes before those are put into words, and at the records as they're handed over
-to be saved. A rule about an answer holds if the command gets that far, so the proofs don't rule out
-a refusal or a crash. If a file is changed while a command runs, between the reads of two of its
-names, a cause may name the wrong kind of change.
+The proofs trust what they're handed: the split command line, the steps, the fingerprints, the
+matches and where links lead. So an output can be wrongly called current if the search misses a
+file, or if a record leaves one out.
+
+The proofs end before the labels, lists and causes are put into words, and before the records are
+written. They don't rule out a refusal or a crash in place of an answer. And if a file with two
+names changes while a command runs, a cause may name the wrong kind of change.
 
 ### Only tested
 
 - Taking fingerprints (so that a touch changes nothing), following links, and finding the step that
   makes a named output.
 - Reading a pattern, and finding and sorting its matches, including deleted outputs.
+- That every step in the records is handed on, unchanged, to be ordered and labeled.
 - That `record` puts the right files and values in its own step's record, and that `set` reaches
   every step that it should.
 - That the plan gives all of a step's causes.
 - That `next` prints the same entry and causes as `plan` does for the same files, flags no other
   outputs, and counts the remaining steps correctly.
-- That a sound record is accepted.
+- That a sound record is accepted, and that an unsound one is refused, apart from the stray words
+  above.
 - That the records are loaded as they were saved, and are never lost or half written. That includes
   taking the right lock, and holding it until the save.
 - The rest of reading the command line: splitting it, finding the step's name, patterns, settings and
