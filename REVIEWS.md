@@ -92,3 +92,118 @@ Each of these follows README.md or NOTES.md, but could hurt a user. I saw each o
 
 README.md also warns that a build from before patterns drops them. When b217f13 is built with
 today's toolchain, it refuses such records and leaves them alone.
+
+## 2027-01-07, a second review, of 9a8b6c9
+
+The code is the same as above, so I looked where that review didn't. I found three more bugs. None
+loses data or calls a stale output current, and the last two are small.
+
+These worked: following `next` to the end in 250 drawn projects on a real disk, with patterns, links
+and deleted folders (3,021 redos, each step at most once a round, and the files always equal to a
+fresh run's); records of over 1 GiB (139 steps with 50,000 matches each, about 30 s and 4 GB for a
+report); a save that runs into a limit on file size; a project and a working folder whose names
+aren't UTF-8; brackets, backslashes and accents in patterns; and settings with commas, `=`, spaces or
+no value. In 1,500 runs of `status` while files and links came and went under a pattern, 21 stopped
+at a broken link that had just been removed, and none crashed. I too ran as root.
+
+### Bug 3: when an output links to a source, its step is taken to make that source
+
+It needs no pattern, unlike bug 1, and the source isn't an input of the link's step.
+
+```console
+$ stale init
+$ mkdir raw; echo jan > raw/jan.csv; echo feb > raw/feb.csv
+$ cat raw/*.csv > all.csv
+$ stale record merge --in raw/*.csv --out all.csv
+$ echo feb > month.txt; ln -s raw/feb.csv latest.csv
+$ stale record pick --in month.txt --out latest.csv
+$ rm raw/feb.csv
+$ stale status
+stale           latest.csv  from pick
+possibly stale  all.csv     from merge
+
+1 stale, 1 possibly stale.
+```
+
+**Right answer:** `all.csv` is stale, since "raw/feb.csv is missing, and no step makes it". NOTES.md
+says "A missing source makes its readers stale", and no redo of `pick` can bring that file back.
+
+**What it did:** it gave a mere doubt, and `next` blamed only "latest.csv is missing". I also saw:
+
+- If `merge` has `--match 'raw/*.csv'`, the deleted source still matches, so `stale record merge`
+  is refused with "raw/feb.csv doesn't exist".
+- If `raw/feb.csv` is changed instead, the cause for `merge` is "raw/feb.csv was edited by hand".
+- A sound record is refused. After `stale record measure --in raw/*.csv --out sizes.txt` and
+  `ln -s raw/feb.csv biggest.csv`, try `stale record pick --in sizes.txt --out biggest.csv`. It says
+  "measure needs pick needs measure", though `measure` reads nothing that `pick` wrote.
+- If two steps' outputs, `latest.csv` and `best.csv`, come to link to the same source, `status` and
+  `next` stop with "newest and pick can't both make best.csv". Only `pick` lists that file.
+
+NOTES.md refuses an output that links to its own step's input or to another output. These do neither.
+
+### Bug 4: `record` says "No change for" a step that has just lost an input
+
+```console
+$ stale init
+$ mkdir parts; echo ab > raw; echo a > parts/a; echo b > parts/b; cat parts/* > all
+$ stale record split --in raw --out parts/*
+$ stale record merge --in parts/* --out all
+$ echo a > raw; rm parts/b    # split is redone, and now makes one part
+$ stale record split --out parts/*
+Recorded split.
+  in   raw      changed
+  out  parts/a  identical
+  out  parts/b  no longer listed
+No change for: merge
+```
+
+**Right answer:** "Now stale: merge". It read two files from `split`, and one is no longer made.
+
+**What it did:** it printed the line that README.md shows for a cleared doubt, though SPEC.md clears
+doubts only for identical results. `status` and `next` then rightly call `merge` stale.
+
+### Bug 5: a link to standard output in a pattern's folder stops a piped command
+
+Containers often have such links for logs.
+
+```console
+$ stale init
+$ mkdir logs; echo 1 > logs/a.log; cp logs/a.log sum.txt; ln -s /dev/stdout logs/live.log
+$ stale record sum --match 'logs/*.log' --out sum.txt
+$ stale status | cat
+stale: /proc/3121/fd/1: access is denied
+```
+
+**Right answer:** `sum.txt` is current, as it is without `| cat`. The link leads to a pipe, and
+NOTES.md says that a pipe is no match. Python's `os.stat` follows the same link and finds the pipe.
+
+**What it did:** it exited with 2, and didn't name the link. With its output sent to a file, `status`
+calls `sum.txt` stale instead.
+
+### For the owner to decide
+
+I saw each of these, and none is in the earlier list. The worst is first.
+
+1. **The plan never says to go back to the project's top.** `clean` runs `sh run.sh` in `prep`, and
+   `table` runs the top's own `sh run.sh`. Follow the entry for `clean`, with its `cd prep`. The entry
+   for `table` has no `cd`, so typing it runs the wrong script. `stale record table` then reports an
+   identical result, and the old table is current. From inside `prep`, `next` still prints `cd prep`.
+   Paths are from the top, as NOTES.md says, but should a `cd` be from the working folder?
+2. **An output that a redo adds isn't tracked.** Record `split` with `--out parts/*`, and let a redo
+   also write `parts/b`. The plan's `stale record split` leaves it out, so it's a source. A chart
+   that's made from it stays current when the input of `split` changes. If a redo makes fewer parts,
+   that `stale record split` is refused. Should outputs have patterns too?
+3. **Renaming an output makes the old one's readers current.** With `c` stale and its reader possibly
+   stale, record its step with `--out c2`, and leave `c` there. The reader is now current, though it
+   holds the old data. `record` says that `c` is no longer listed, but not that a step still reads it.
+4. **Outputs that are links into a store of contents collide.** That's how git-annex keeps files.
+   If two of them have the same contents, they lead to one file, and `status` stops. Its advice is to
+   rename one, which wouldn't change where they lead.
+5. **Records that belong to another user are refused,** with "it belongs to another user", unless
+   that's root or the working folder's owner. `stet doc io.save` says that a save makes a colleague's
+   file yours, so one colleague's record could shut out the others. I saw only the refusal, after
+   `chown`. README.md doesn't mention it.
+6. **A linked folder isn't "any folder below".** With `results` linked to a place outside the project,
+   `cd results` and then `stale record` says "not in a project", and advises `stale init`.
+7. **Many patterns in one large folder are slow, even without `**`.** With 2,000 steps like
+   `raw/siteN_*.csv` over 50,000 files, `next` takes 9 s. A cure for bug 2 might cover this too.
