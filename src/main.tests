@@ -503,6 +503,42 @@ test "a changed setting makes its step stale until the new value is recorded" wi
   })
 }
 
+test "a command is to be adapted from when a setting changes without it, until it's given again"
+    with scenarios {
+  in_project(() => {
+    _ = stale("record top -i raw -o clean -s rows=2 -s year=2026 -c 'head -n 2 raw > clean'")
+    _ = stale("set rows=3")
+    _ = stale("record top --setting rows=3")
+    write_file("raw", "new")
+    entry = """
+      top (stale)
+         why   raw has changed
+         adapt head -n 2 raw > clean
+         then  stale record top --setting rows=3 --setting year=2026
+      """
+    expect stale("next") == entry and stale("plan") == "1 step to redo.\n\n1. {entry}"
+    expect stale("show") == """
+      top
+         adapt head -n 2 raw > clean
+         in    6b86b273ff34  raw
+         set   rows=3
+         set   year=2026
+         out   d4735e3a265e  clean
+      """
+
+    // Repeating a value or adding a setting is no change.
+    _ = stale("record top --command 'head -n 3 raw > clean'")
+    _ = stale("record top --setting rows=3 --setting zone=north")
+    write_file("raw", "newer")
+    expect stale("next") == """
+      top (stale)
+         why   raw has changed
+         run   head -n 3 raw > clean
+         then  stale record top
+      """
+  })
+}
+
 // Types the plan's first `stale record` just as it's printed.
 fn record_as_planned() {
   arguments = stale("plan").cut_text("\n   then  stale ").1 else panic("a step is listed")
