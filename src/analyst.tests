@@ -41,13 +41,20 @@ pub type Variation =
   | toggle_pattern
   | with_value(Value)  // whatever was asked for
   | as_last_time       // with the old value, which the record doesn't mention
+  | with_command       // which the record gives again
 
 // How a step is run.
 pub data Script { inputs: List<Int>, has_pattern: Bool, outputs: List<Int>, setting: Int }
 
 // `files` is what all the files held just after the step's last recorded run, and `inputs` are the
 // script's own, followed by its pattern's matches.
-pub data Run { script: Script, inputs: List<Int>, files: List<Int?>, is_forgotten: Bool = false }
+pub data Run {
+  script: Script,
+  inputs: List<Int>,
+  files: List<Int?>,
+  needs_adapting: Bool = false,  // A record has changed the setting since one gave the command.
+  is_forgotten: Bool = false,
+}
 
 pub type World {
   pub readonly files: List<Int?>,
@@ -109,6 +116,7 @@ pub fn World.script(self, step: Int, variation: Variation? = none) -> Script {
     :toggle_pattern => Script { ..planned, has_pattern: not planned.has_pattern }
     :with_value(value) => Script { ..planned, setting: value }
     :as_last_time => last
+    :with_command => planned
   }
 }
 
@@ -129,7 +137,8 @@ pub fn World.apply(edit self, event: Event) -> Bool {
       }
     }
     :run(step) => return @run(step, @script(step))
-    :vary(step, variation) => return @run(step, @script(step, variation))
+    :vary(step, variation) =>
+      return @run(step, @script(step, variation), variation is :with_command)
     :forget(step) => {
       if not @steps().has(step) { return false }
       @last_runs[step].is_forgotten = true
@@ -141,7 +150,7 @@ pub fn World.apply(edit self, event: Event) -> Bool {
 }
 
 // A script that has its inputs writes its outputs, even if its record is then refused.
-fn World.run(edit self, step: Int, script: Script) -> Bool {
+fn World.run(edit self, step: Int, script: Script, gives_command: Bool = false) -> Bool {
   inputs = script.inputs + @matches(step, script).filter(file => not script.inputs.has(file))
   var total = script.setting
   for file in inputs { total += @files[file] else return false }
@@ -151,8 +160,14 @@ fn World.run(edit self, step: Int, script: Script) -> Bool {
   is_kept = @steps().has(step) and @last_runs[step].script.has_pattern
   if script.has_pattern and not is_kept and @matches(step, script).is_empty() { return false }
 
+  // A forgotten step is recorded in full, with its command.
+  last = @last_runs[step]
+  needs_adapting = not gives_command
+    and not last.is_forgotten
+    and (last.needs_adapting or script.setting != last.script.setting)
+
   var after = copy self
-  after.last_runs[step] = Run { script, inputs, files: @files }
+  after.last_runs[step] = Run { script, inputs, files: @files, needs_adapting }
   if @asked[step] == script.setting { after.asked[step] = none }
   clashes = @steps().any(other => {
     other != step and @outputs(other).any(file => script.outputs.has(file))

@@ -6,8 +6,8 @@ import server/scenarios {
 }
 import shlex
 import ./analyst {
-  Event, FileNumber, Reads, Run, Script, StepNumber, Variation, World, file_count, input_name,
-  pattern_text, step_count,
+  Event, FileNumber, Reads, Run, Script, StepNumber, Value, Variation, World, file_count,
+  input_name, pattern_text, step_count,
 }
 import ./skeptic { expect_true_causes }
 
@@ -536,6 +536,41 @@ test "a command is to be adapted from when a setting changes without it, until i
          run   head -n 3 raw > clean
          then  stale record top
       """
+  })
+}
+
+// Something that the analyst does with the settings a and b. A value that's none is left out.
+type Tweak = set(is_a: Bool, value: Value) | record(a: Value?, b: Value?, gives_command: Bool)
+
+// Her commands spell out the values that they run with, so this needs no rule for when to adapt.
+test "a command that's offered to be run has the values that its result is recorded under" (
+  tweaks: [Tweak; 5],
+) with scenarios {
+  in_project(() => {
+    var a = 0, b = 0
+    _ = stale("record s -i raw -o clean -s a=0 -s b=0 -c 'make a=0 b=0'")
+    for at, tweak in tweaks {
+      match tweak {
+        :set(is_a, value) => _ = stale("set {if is_a { "a" } else { "b" }}={value}")
+        :record(new_a, new_b, gives_command) => {
+          var line = "record s"
+          if new_a is some(value) { line += " -s a={value}" }
+          if new_b is some(value) { line += " -s b={value}" }
+          a = new_a else a
+          b = new_b else b
+          if gives_command { line += " -c 'make a={a} b={b}'" }
+          _ = stale(line)
+        }
+      }
+
+      write_file("raw", "edit {at}")
+      for printed in [stale("plan"), stale("next"), stale("show")] {
+        if printed.contains("   run ") {
+          expect printed.contains("   run   make a={a} b={b}\n")
+            and not printed.contains("--setting")
+        }
+      }
+    }
   })
 }
 
@@ -1076,13 +1111,14 @@ fn first_record(step: Int, script: Script) -> Text {
   "record s{step} {lists} --setting k={step} --setting n={script.setting} --command make{step}"
 }
 
-// A later record leaves out the command, the setting k, and the lists that are as they were.
+// A later record leaves out the setting k, and whatever else the variation doesn't call for.
 fn record(world: World, step: Int, variation: Variation?) -> Text {
   script = world.script(step, variation)
   if not world.steps().has(step) { return first_record(step, script) }
   list = match variation {
     some(:as_last_time) => return "record s{step}"
     none | some(:with_value(_)) => ""
+    some(:with_command) => "--command make{step}"
     some(:toggle_input(_)) => "--in {input_names(step, script)}"
     some(:toggle_pattern) => pattern_option(step, script)
     some(:toggle_output(_)) => "--out {names(script.outputs)}"
@@ -1140,6 +1176,20 @@ fn first_of_plan(world: World, plan: Str, listed: [Int]) -> Text {
   (warnings + [entry.trim_prefix("1. ")]).join("\n\n") + count
 }
 
+// The rows that end a step's entry in the plan.
+fn instructions(world: World, step: Int) -> Text {
+  wanted = " --setting n={world.script(step).setting}"
+  (heading, options) = if world.last_runs[step].needs_adapting {
+    ("adapt", " --setting k={step}{wanted}")
+  } else if world.asked[step] is not none {
+    ("adapt", wanted)
+  } else {
+    ("run  ", "")
+  }
+
+  "   {heading} make{step}\n   then  stale record s{step}{options}\n"
+}
+
 // Checks status, plan and next, when they're asked about these outputs, or about all if there are
 // none. A second output is named through the link.
 fn expect_agreement(world: World, goals: [Int] = []) {
@@ -1170,6 +1220,7 @@ fn expect_agreement(world: World, goals: [Int] = []) {
     if line.strip_prefix("!  ") is some(warning) { flagged.push(warning.cut(' ').0) }
     step = recommended(line) else continue
     expect not listed.any(earlier => world.depends(earlier, step))
+    expect "{plan}\n".contains(instructions(world, step))
     for file in world.outputs(step) {
       expect flagged.has("f{file}") == (world.label(file) == "edited by hand")
     }
@@ -1195,7 +1246,7 @@ fn expect_same_records(world: World) {
     run = world.last_runs[step]
     asked = if world.asked[step] is some(value) { " (should be {value})" } else { "" }
     pattern = if run.script.has_pattern { " match {pattern_text(step)}" } else { "" }
-    rows = ["s{step} run make{step}{pattern}"]
+    rows = ["s{step} {if run.needs_adapting { "adapt" } else { "run" }} make{step}{pattern}"]
       + run.inputs.map(file => "in {digest(run, file)} {input_name(step, file)}")
       + ["set k={step} set n={run.script.setting}{asked}"]
       + run.script.outputs.map(file => "out {digest(run, file)} f{file}")
