@@ -19,6 +19,7 @@
 9. An output is never current while one of its step's patterns has a match that the step didn't read.
 10. `next` gives the step that `plan` lists first for the same files, with the same causes.
 11. `next` says "Nothing to redo." only when the redo list is empty.
+12. A command is never offered as `run` after a setting's recorded value has changed without it.
 
 ## Other rules that a user would notice
 - A hand edit alone doesn't put its step on the redo list, since redoing the step would only destroy
@@ -68,6 +69,10 @@
 - A value from `stale set` stays wanted until the step's record has that value, or it's set again.
   It applies only to the steps that were recorded with that setting by then. While no other value is
   wanted, a record may give any. A `set` to the value that's already recorded leaves nothing wanted.
+- A command stays `adapt` even if its setting is recorded with the first value again. A setting
+  that's added doesn't count, though a later change to it does. A change that an older build
+  recorded doesn't count either.
+- A value that's only wanted makes `plan` and `next` say `adapt`, but `show` still says `run`.
 - If `record` can't print, as when standard output is full, it exits with 2 though its record was
   saved.
 - A missing source makes its readers stale. A missing output makes its readers possibly stale, if

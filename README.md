@@ -90,6 +90,11 @@ $ stale plan
    then  stale record top --setting rows=3
 ```
 
+A recorded command may spell out a setting's old value, so while a new one is wanted, the plan says
+`adapt` in place of `run`. Add `--command` to the record once you've adapted it. If a record changes
+a value without that, `plan`, `next` and `show` go on saying `adapt`, and the `then` row gives all of
+the step's settings, until a record gives `--command`.
+
 ## Patterns
 
 If a script reads whatever is in a folder, record the pattern itself, so that a new file is noticed.

@@ -7,7 +7,9 @@ import ./patterns { Match, Pattern, by_file }
 import ./pipeline { Pipeline, is_part_of }
 import ./project { Project, Refusal, Search, create_here, records_name }
 import ./report
-import ./steps { Command, File, Matches, Setting, Step, file_names, is_same_run }
+import ./steps {
+  Command, File, Matches, Setting, Step, file_names, is_same_run, keeps_track_of_command,
+}
 
 pub fn init() -> Text {
   create_here()
@@ -25,6 +27,13 @@ pub fn record(name: Str, recording: Recording) -> Text {
     last Project.load returned was
       and keeps_others(was, now, name)
       and any step in now { step.name == name }
+  }
+
+  claim before Project.save(_, now) {
+    last Project.load returned was
+      and if recording.command() is none {
+        every at, step in was { keeps_track_of_command(step, now[at]) }
+      }
   }
 
   claim if succeeds { Project.save returned _ }
@@ -211,6 +220,7 @@ fn makers(project: Project, pipeline: Pipeline, files: [cli.File]) -> List<Int> 
 // Returns a step's new record. Whatever the command line leaves out is as it was last time.
 fn observe(project: Project, steps: [Step], last: Step, recording: Recording) -> Step {
   claim if succeeds { result.name == last.name }
+  claim if succeeds and recording.command() is none { keeps_track_of_command(last, result) }
 
   lists = recording.file_lists()
   typed_patterns = recording.patterns()
@@ -232,10 +242,8 @@ fn observe(project: Project, steps: [Step], last: Step, recording: Recording) ->
   already = Set.of(listed)
   matched = by_file(matches).map(found => found.file).filter(name => not already.has(name))
 
-  command = recording.command().map(line => Command { line, folder: project.working_folder() })
   var step = Step {
     ..last,
-    command: command else last.command,
     patterns,
     inputs: fingerprinted_inputs(project, listed + matched),
     matched: matched.size,
@@ -243,6 +251,12 @@ fn observe(project: Project, steps: [Step], last: Step, recording: Recording) ->
   }
 
   for name, value in Map.of_pairs(recording.settings()) { step.use_setting(name, value) }
+
+  // This comes after the settings, since a command that's given with them has their values.
+  if recording.command() is some(line) {
+    step.command = Command { line, folder: project.working_folder() }
+  }
+
   step
 }
 

@@ -1019,8 +1019,8 @@ test "a step's old output is no match once it's deleted and dropped" with scenar
 
 const sample_records: [u8] = embed "sample_records.json"
 
-// This was saved before there were patterns. With the next sample, it has every part of the format,
-// so that a thorough run can damage each.
+// This was saved before there were patterns. With the next two samples, it has every part of the
+// format, so that a thorough run can damage each.
 test "records that were saved earlier are read" with scenarios {
   files: List<(Str, [u8])> = [(".stale.json", sample_records), ("raw", "1"), ("clean", "2")]
   scenarios.run(main, autostart: false, files: files, () => {
@@ -1037,6 +1037,20 @@ test "records that were saved earlier are read" with scenarios {
          why   year has changed from 2025 to 2026 -> cleaning -> clean may change
          why   tables/summary is missing
          then  stale record summing
+      """
+  })
+}
+
+const sample_old_command: [u8] = embed "sample_old_command.json"
+
+test "a command that was saved as needing to be adapted still does" with scenarios {
+  files: List<(Str, [u8])> = [(".stale.json", sample_old_command)]
+  scenarios.run(main, autostart: false, files: files, () => {
+    expect stale("next") == """
+      top (stale)
+         why   top.txt is missing
+         adapt head -n 2 raw.txt > top.txt
+         then  stale record top --setting rows=3
       """
   })
 }

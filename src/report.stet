@@ -81,7 +81,10 @@ pub fn records(steps: [Step]) -> Text {
 
 fn record_entry(step: Step) -> Text {
   var entry = line(step.name)
-  if step.command is some(command) { entry += command_detail("run", command) }
+  if step.command is some(command) {
+    entry += command_detail(if command.has_old_values { "adapt" } else { "run" }, command)
+  }
+
   for pattern in step.patterns { entry += detail("match", pattern.text()) }
   for input in step.inputs { entry += detail("in", fingerprinted(input)) }
   for setting in step.settings {
@@ -168,13 +171,13 @@ fn redo_entry(step: Step, verdict: Verdict, causes: [Cause]) -> Text {
   var entry = line("{step.name} ({label.words})")
   for cause in causes { entry += detail("why", cause_text(cause)) }
 
-  // The recorded command may spell out a setting's old value.
-  changed = step.settings.filter(setting => setting.has_changed())
+  // The recorded command may spell out other values for these.
+  to_adapt = step.settings.filter(setting => setting.has_changed() or step.has_old_command())
   if step.command is some(command) {
-    entry += command_detail(if changed.is_empty() { "run" } else { "adapt" }, command)
+    entry += command_detail(if to_adapt.is_empty() { "run" } else { "adapt" }, command)
   }
 
-  options = changed.map(setting => " {setting_option(setting)}")
+  options = to_adapt.map(setting => " {setting_option(setting)}")
   entry + detail("then", "stale record {quoted(step.name)}{options.join("")}")
 }
 

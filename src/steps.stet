@@ -1,4 +1,5 @@
 // What's remembered about each step, from the last time that it was run.
+import json { Json }
 import ./patterns { Match, Pattern }
 
 // The SHA-256 of a file's contents, in hex.
@@ -13,7 +14,14 @@ pub data Setting { name: Text, used: Text, wanted: Text }
 pub fn Setting.has_changed(self) -> Bool { @used != @wanted }
 
 // A reminder of how a step was run, and in which of the project's folders. It's never executed.
-pub data Command { line: Text, folder: Text = "" }
+pub data Command {
+  line: Text,
+  folder: Text = "",
+  has_old_values: Bool = false,  // A setting's recorded value has changed since the line was given.
+}
+
+// So a build from before `has_old_values` can read the records, as long as none needs that field.
+pub Command is Json { omits_defaults = true }
 
 pub data Step {
   name: Text,
@@ -38,6 +46,21 @@ pub fn file_names(steps: [Step]) -> List<Text> {
   Set.of(steps.flat_map(step => (step.inputs + step.outputs).map(file => file.name))).keys()
 }
 
+pub fn Step.has_old_command(self) -> Bool { @command is some(command) and command.has_old_values }
+
+// The step has kept its command and its settings. The command is marked as old if it was before, or
+// if any of those settings has another recorded value.
+pub spec fn keeps_track_of_command(was: Step, now: Step) -> Bool {
+  now.command?.line == was.command?.line
+    and now.command?.folder == was.command?.folder
+    and now.settings.size >= was.settings.size
+    and if now.command is some(command) and not command.has_old_values {
+      was.command == command and every at, setting in was.settings {
+        now.settings[at].name == setting.name and now.settings[at].used == setting.used
+      }
+    }
+}
+
 // Notes the value that the step has just run with. A value that was asked for stays wanted until
 // it's used, so repeating an old command can't make the step current.
 pub fn Step.use_setting(edit self, name: Str, value: Str) {
@@ -46,6 +69,7 @@ pub fn Step.use_setting(edit self, name: Str, value: Str) {
     return
   }
 
+  if setting.used != value and edit @command is some(command) { command.has_old_values = true }
   if not setting.has_changed() { setting.wanted = value }
   setting.used = value
 }
