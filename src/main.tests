@@ -1041,6 +1041,55 @@ test "records that were saved earlier are read" with scenarios {
   })
 }
 
+test "an entry goes to its command's folder and comes back, and show only names the folder"
+    with scenarios {
+  in_project(() => {
+    _ = stale("record clean -i raw -o clean -c 'sh run.sh'")
+    _ = stale("record top -i clean -o summary -c 'sh run.sh'")
+
+    // Every command here is run in /here, so this stands in for a record that was made in prep.
+    records = read_file(".stale.json") else panic("the project was started")
+    (start, rest) = records.cut_text(`"sh run.sh"`)
+    write_file(
+      ".stale.json",
+      start + `"sh run.sh", "folder": "prep"` + (rest else panic("it's saved")),
+    )
+    write_file("raw", "new")
+    expect stale("plan") == """
+      2 steps to redo, of which 1 may turn out not to need it.
+
+      1. clean (stale)
+         why   raw has changed
+         cd    prep
+         run   sh run.sh
+         then  stale record clean
+         cd    -
+
+      2. top (possibly stale)
+         why   raw has changed -> clean -> clean may change
+         run   sh run.sh
+         then  stale record top
+      """
+    expect stale("next") == """
+      clean (stale)
+         why   raw has changed
+         cd    prep
+         run   sh run.sh
+         then  stale record clean
+         cd    -
+
+      1 more step after that.
+      """
+    expect stale("show clean") == """
+      clean
+         cd    prep
+         run   sh run.sh
+         in    6b86b273ff34  raw
+         out   d4735e3a265e  clean
+      """
+  })
+}
+
 const sample_old_command: [u8] = embed "sample_old_command.json"
 
 test "a command that was saved as needing to be adapted still does" with scenarios {
