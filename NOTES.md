@@ -20,6 +20,7 @@
 10. `next` gives the step that `plan` lists first for the same files, with the same causes.
 11. `next` says "Nothing to redo." only when the redo list is empty.
 12. A command is never offered as `run` after a setting's recorded value has changed without it.
+13. Typed as printed, each entry runs its command in its recorded folder, and brings me back.
 
 ## Other rules that a user would notice
 - A hand edit alone doesn't put its step on the redo list, since redoing the step would only destroy
@@ -82,10 +83,12 @@
 - A file that's there but can't be read, or that changes while it's read, stops the command. A name
   whose links can't be followed, as in a loop, stops even a command about other steps, apart from
   `set` and `forget`.
-- Files and folders are printed as paths from the project's top. Those outside it are absolute.
+- Files and folders are printed as paths from the project's top. Those outside it are absolute, and
+  so is the folder in an entry's `cd`, unless the plan is asked for at the top.
 - The plan's `cd` and `stale record` can be typed just as they're printed. They spell a character that
   can't be shown as `$'\t'` or the like, which bash and zsh read, though some older shells don't.
   In a file's name it's shown as U+FFFD, and so it is in a step's command, unless it's a tab.
+- An entry has no `cd` rows if its command's folder has become a link to the working folder.
 - Symbolic links in a recorded name are followed afresh by each command. But a link that comes before
   a `..`, or that led to the working folder, is followed once, and its target is what's recorded.
 - Folders that share .stale.json through a symbolic link take turns to change it. Each reads the

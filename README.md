@@ -95,6 +95,9 @@ A recorded command may spell out a setting's old value, so while a new one is wa
 a value without that, `plan`, `next` and `show` go on saying `adapt`, and the `then` row gives all of
 the step's settings, until a record gives `--command`.
 
+Each entry can be typed in the folder where you asked for it. If its command was recorded in another,
+the entry has a `cd` to go there, and ends with `cd -` to bring you back.
+
 ## Patterns
 
 If a script reads whatever is in a folder, record the pattern itself, so that a new file is noticed.

@@ -109,20 +109,24 @@ pub fn set(assignments: [Text], only: Text?) -> Text {
 pub fn status(files: [cli.File]) -> (Text, Bool) {
   claim never uses files except [files.read]
 
-  outputs = assess(files).outputs()
+  outputs = assess(Project.find(), files).outputs()
   (report.status(outputs), outputs.all(output => output.label is :current))
 }
 
 pub fn plan(files: [cli.File]) -> Text {
   claim never uses files except [files.read]
 
-  report.plan(assess(files))
+  project = Project.find()
+  assessment = assess(project, files)
+  report.plan(assessment, project.ways(assessment.pipeline.steps))
 }
 
 pub fn next(files: [cli.File]) -> Text {
   claim never uses files except [files.read]
 
-  report.next(assess(files))
+  project = Project.find()
+  assessment = assess(project, files)
+  report.next(assessment, project.ways(assessment.pipeline.steps))
 }
 
 pub fn show(files: [cli.File]) -> Text {
@@ -174,7 +178,7 @@ fn matches_now(project: Project, steps: [Step]) -> Matches {
 }
 
 // Assesses these outputs and all that they depend on, or the whole project if there are none.
-fn assess(files: [cli.File]) -> Assessment {
+fn assess(project: Project, files: [cli.File]) -> Assessment {
   // These meet what `narrowing_changes_no_label` requires, in promises.stet.
   claim if succeeds {
     last arrange returned whole
@@ -196,7 +200,6 @@ fn assess(files: [cli.File]) -> Assessment {
       }
   }
 
-  project = Project.find()
   whole = arrange(project, project.load())
   pipeline = if files.is_empty() { whole } else { whole.narrowed_to(makers(project, whole, files)) }
   snapshot = project.snapshot(file_names(pipeline.steps))

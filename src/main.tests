@@ -1032,6 +1032,7 @@ test "records that were saved earlier are read" with scenarios {
          cd    scripts
          adapt python clean.py
          then  stale record cleaning --setting year=2026
+         cd    -
 
       2. summing (stale)
          why   year has changed from 2025 to 2026 -> cleaning -> clean may change

@@ -9,7 +9,7 @@ import json { Json }
 import sha256
 import system
 import ./patterns { Match, Pattern, any_folders, fitting, has_wildcard }
-import ./steps { Fingerprint, Links, Snapshot, Step }
+import ./steps { Fingerprint, Links, Snapshot, Step, Ways }
 
 pub const records_name = ".stale.json"
 
@@ -127,6 +127,25 @@ pub fn Project.working_folder(self) -> Text {
   if @here == @top { "" } else { @from_top(@here) }
 }
 
+// Finds the way from the working folder to each folder that these steps' commands belong in.
+pub fn Project.ways(self, steps: [Step]) -> Ways {
+  var ways = Map<Text, Text>()
+  for folder in Set.of(steps.filter_map(step => step.command?.folder)) {
+    at = @absolute_folder(folder)
+    if not @is_here(at) {
+      ways[folder] = if @here == @top { folder } else { at }
+    }
+  }
+
+  ways
+}
+
+// A recorded folder may since have become a link, or something that can't be entered.
+fn Project.is_here(self, absolute: Str) -> Bool {
+  real = resolved(absolute) catch io.Error { reason: :invalid | :denied, .. } { return false }
+  real == @here
+}
+
 // Reads the named files in full. Sizes and times are no shortcut, since an edit can keep both.
 pub fn Project.snapshot(self, names: [Text]) -> Snapshot {
   var found = Map<Text, Fingerprint>()
@@ -156,6 +175,11 @@ fn Project.from_top(self, absolute: Str) -> Text {
 
 fn Project.absolute(self, name: Str) -> Text {
   if name.starts_with("/") { name } else { join(@top, name) }
+}
+
+// The records have an empty name for the project's top.
+fn Project.absolute_folder(self, name: Str) -> Text {
+  if name.is_empty() { @top } else { @absolute(name) }
 }
 
 fn Project.path_of(self, name: Str) -> Path { path(@absolute(name)) }

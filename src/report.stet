@@ -7,7 +7,7 @@ import ./assessment { Assessment, Label, Labeled, Verdict }
 import ./causes { Cause, Change, explain }
 import ./pipeline { Reader }
 import ./plan { advise, next_step }
-import ./steps { Command, File, Setting, Step }
+import ./steps { Command, File, Setting, Step, Ways }
 
 // Says what was recorded, and how it compares with the step's last record.
 pub fn recorded(before: Step?, step: Step) -> Text {
@@ -82,6 +82,7 @@ pub fn records(steps: [Step]) -> Text {
 fn record_entry(step: Step) -> Text {
   var entry = line(step.name)
   if step.command is some(command) {
+    if not command.folder.is_empty() { entry += cd_detail(command.folder) }
     entry += command_detail(if command.has_old_values { "adapt" } else { "run" }, command)
   }
 
@@ -114,7 +115,7 @@ pub fn status(outputs: [Labeled]) -> Text {
 
 const nothing_to_redo = "Nothing to redo."
 
-pub fn plan(assessment: Assessment) -> Text {
+pub fn plan(assessment: Assessment, ways: Ways) -> Text {
   steps = assessment.pipeline.steps
   if steps.is_empty() { return line(nothing_recorded) }
   explained = explain(assessment)
@@ -125,7 +126,8 @@ pub fn plan(assessment: Assessment) -> Text {
       :flag_edit(at, file) => printed += edit_warning(file, steps[at], assessment.verdicts[at])
       :redo(at) => {
         number += 1
-        printed += "{number}. " + redo_entry(steps[at], assessment.verdicts[at], explained[at])
+        printed += "{number}. "
+          + redo_entry(steps[at], assessment.verdicts[at], explained[at], ways)
       }
     }
   }
@@ -134,13 +136,13 @@ pub fn plan(assessment: Assessment) -> Text {
 }
 
 // The plan's first entry. Its step's hand edits are still flagged, since a redo would destroy them.
-pub fn next(assessment: Assessment) -> Text {
+pub fn next(assessment: Assessment, ways: Ways) -> Text {
   if assessment.pipeline.steps.is_empty() { return line(nothing_recorded) }
   first = next_step(assessment) else return line(nothing_to_redo)
   step = assessment.pipeline.steps[first.at]
   verdict = assessment.verdicts[first.at]
   var paragraphs = first.edited.map(file => edit_warning(file, step, verdict))
-  paragraphs.push(redo_entry(step, verdict, explain(assessment)[first.at]))
+  paragraphs.push(redo_entry(step, verdict, explain(assessment)[first.at], ways))
   if first.steps_after > 0 {
     paragraphs.push(line("{first.steps_after.with_noun("more step", "more steps")} after that."))
   }
@@ -166,10 +168,13 @@ fn edit_warning(file: Str, step: Step, verdict: Verdict) -> Text {
   line("!  {file} was edited by hand. {consequence}")
 }
 
-fn redo_entry(step: Step, verdict: Verdict, causes: [Cause]) -> Text {
+fn redo_entry(step: Step, verdict: Verdict, causes: [Cause], ways: Ways) -> Text {
   label = if verdict.must_redo() { Label.stale } else { Label.possibly_stale }
   var entry = line("{step.name} ({label.words})")
   for cause in causes { entry += detail("why", cause_text(cause)) }
+
+  way = if step.command is some(command) { ways.get(command.folder) } else { none }
+  if way is some(folder) { entry += cd_detail(folder) }
 
   // The recorded command may spell out other values for these.
   to_adapt = step.settings.filter(setting => setting.has_changed() or step.has_old_command())
@@ -178,7 +183,9 @@ fn redo_entry(step: Step, verdict: Verdict, causes: [Cause]) -> Text {
   }
 
   options = to_adapt.map(setting => " {setting_option(setting)}")
-  entry + detail("then", "stale record {quoted(step.name)}{options.join("")}")
+  entry += detail("then", "stale record {quoted(step.name)}{options.join("")}")
+  if way is not none { entry += detail("cd", "-") }
+  entry
 }
 
 // A name that starts with a dash would be taken for an option, unless it's joined on.
@@ -213,9 +220,13 @@ fn setting_change_text(setting: Setting) -> Text {
   "{setting.name} has changed from {quoted(setting.used)} to {quoted(setting.wanted)}"
 }
 
+// cd would take a leading dash for an option.
+fn cd_detail(folder: Str) -> Text {
+  detail("cd", quoted(if folder.starts_with("-") { "./{folder}" } else { "{folder}" }))
+}
+
 fn command_detail(heading: Str, command: Command) -> Text {
-  folder = if command.folder.starts_with("-") { "./{command.folder}" } else { command.folder }
-  var printed = if folder.is_empty() { "" } else { detail("cd", quoted(folder)) }
+  var printed = ""
   for at, part in command.line.lines() {
     // A tab may be part of what the command means, and does no harm to a terminal.
     shown = part.split('\t').map(piece => printf.replace_control_chars(piece)).join("\t")

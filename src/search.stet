@@ -52,7 +52,7 @@ data Place { spelled: Text, real: Text }
 fn Search.files(edit self, pattern: Pattern) -> List<Place> {
   var parts = copy pattern.parts
   if parts.last() == any_folders { parts.push("*") }
-  start = if pattern.folder.is_empty() { @project.top } else { @project.absolute(pattern.folder) }
+  start = @project.absolute_folder(pattern.folder)
 
   // Each is a folder, and the position of the part that its names have to fit.
   var pending: List<(Place, Int)> = [(Place { spelled: start, real: resolved(start) }, 0)]

@@ -112,6 +112,10 @@ pub data Links { targets: Map<Text, Text> = Map() }
 // Two names are of the same file if they resolve to the same text.
 pub fn Links.resolve(self, name: Str) -> Str { @targets.get(name) else name }
 
+// The path to give `cd` in the working folder, by a command's folder. A command that belongs in the
+// working folder has no entry.
+pub type Ways = Map<Text, Text>
+
 // What the steps' patterns match now, by step name. A step's list is sorted, with each file once.
 pub data Matches { by_step: Map<Text, List<Match>> = Map() }
 

@@ -66,3 +66,20 @@ for folder in "${folders[@]}"; do
     expect_redone
   done
 done
+
+cd_rows() { stale "$@" | sed -n 's/^   cd    //p' | xargs; }
+
+# Away from the top, the plan's folders are absolute, though show's aren't.
+make_stale
+cd "$top/prep"
+expect_same "the way" "$(cd_rows next ../out0)" "$top -"
+expect_same "the way" "$(cd_rows next ../out2)" "$top/prep/prep -"
+expect_same "show's folder" "$(cd_rows show ../out1)" prep
+
+# A recorded folder may become a link to the working folder, or a loop of links.
+cd "$top"
+mv prep moved
+ln -s moved prep
+expect_same "the way" "$(cd moved && cd_rows next ../out1)" ""
+ln -sfn prep prep
+expect_same "the way" "$(cd_rows next out1)" "prep -"

@@ -42,16 +42,20 @@ touch -d 2002-01-01 ../raw.csv
 expect_exit 1 "$PROGRAM" status --check
 expect_text out 'stale  figures/chart.svg'
 
-# The plan says where a command was run.
+# The plan says where a command was run, unless that's where it's asked.
 expect_exit 0 "$PROGRAM" record plot --command 'Rscript plot.R'
 rm chart.svg
 expect_exit 0 "$PROGRAM" plan
+[ "$(grep -c '^   cd ' out)" = 0 ]
+cd ..
+expect_exit 0 "$PROGRAM" plan
 expect_text out 'cd    figures'
+cd figures
 
 # next takes an output's name from the working folder too.
 expect_exit 0 "$PROGRAM" next chart.svg
 expect_text out 'why   figures/chart.svg is missing'
-expect_text out 'cd    figures'
+[ "$(grep -c '^   cd ' out)" = 0 ]
 expect_exit 2 "$PROGRAM" next figures/chart.svg
 
 # cd would take a folder's leading dash for an option.
