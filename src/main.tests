@@ -5,6 +5,7 @@ import server/scenarios {
   run_command, start_command, write_file,
 }
 import shlex
+import system
 import ./analyst {
   Event, FileNumber, Reads, Run, Script, StepNumber, Value, Variation, World, file_count,
   input_name, pattern_text, step_count,
@@ -1014,6 +1015,41 @@ test "a step's old output is no match once it's deleted and dropped" with scenar
     remove_file("raw/a.txt")
     _ = stale("record index --out raw/b.txt")
     expect shown_files("in", "raw/b.txt") == ["raw/notes.txt"]
+  })
+}
+
+fn linked_message(link: Str, file: Str) -> Text {
+  "{link} leads to {file}, so merge reads its own output. Have it write to a new file"
+}
+
+test "a record is refused if an output is a link to a source that its pattern matches"
+    with scenarios {
+  in_monthly(() => {
+    write_file("raw/feb.csv", "feb")
+    make_link("raw/feb.csv", "latest.csv")
+    inputs = each("--match 'raw/*.csv'", "--match 'raw/f*'", "", "--no-match --in raw/feb.csv")
+    expect_refusal(
+      "record merge {inputs} --out all.csv latest.csv",
+      linked_message("latest.csv", "raw/feb.csv"),
+    )
+  })
+}
+
+test "reports stop while an output is a link to a match, whether or not the step read it"
+    with scenarios {
+  in_monthly(() => {
+    write_file("latest.csv", "2")
+    _ = stale("record merge --out all.csv latest.csv")
+    remove_file("latest.csv")
+    write_file("raw/feb.csv", "2")
+    source = each("raw/jan.csv", "raw/feb.csv")
+    make_link(system.any_path(source), "latest.csv")
+    for command in ["status", "plan", "next", "show", "record chart"] {
+      expect_refusal(command, linked_message("latest.csv", source))
+    }
+
+    _ = stale("record merge --out all.csv")
+    expect stale("plan") == "Nothing to redo."
   })
 }
 
