@@ -1,5 +1,6 @@
 // These tests run the real main on a simulated machine, in the folder /here.
 import file_details
+import io
 import server/scenarios {
   CommandResult, check_all_or_nothing, check_concurrent, main_host, read_file, remove_file,
   run_command, start_command, write_file,
@@ -1050,6 +1051,43 @@ test "reports stop while an output is a link to a match, whether or not the step
 
     _ = stale("record merge --out all.csv")
     expect stale("plan") == "Nothing to redo."
+  })
+}
+
+// What an output may be: a file of its own, or a link to a source, directly or not.
+table Target | path: Str? {
+  own_file   | none
+  source     | "raw/a"
+  by_folder  | "via/b"
+  by_link    | "alias"
+  unmatched  | "style"
+}
+
+fn make_latest(target: Target) {
+  main_host().run_function(() => io.remove("latest"))
+  path = target.path else return write_file("latest", "1")
+  make_link(system.any_path(path), "latest")
+}
+
+// This doesn't ask which links are refused, so it would catch a rule that's wrong.
+test "no output is current once a source that its pattern reaches has changed" (
+  at_first: Target,
+  later: Target,
+) with scenarios {
+  in_project(() => {
+    remove_file("raw")
+    write_file("raw/a", "1")
+    make_link("raw", "via")
+    make_link("raw/a", "alias")
+    write_file("raw/b", "1")
+    make_latest(at_first)
+    _ = run_command("record merge --match '{each("raw/*", "via/*", "**/?")}' --out chart latest")
+    make_latest(later)
+    for source in ["raw/a", "raw/b"] {
+      write_file(source, "new")
+      expect not run_command("status").stdout.contains("current  ")
+      write_file(source, "1")
+    }
   })
 }
 

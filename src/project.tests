@@ -128,6 +128,44 @@ test "a file that's in a deleted output's way hides neither of them" {
   expect matched("**", "a", made: "a/x") == "a a/x"
 }
 
+type Slot = Int where 0 <= it < 4
+
+// What's at one of the names n0 to n3. A link may go by way of a linked folder.
+type Occupant = nothing | file | link(to: Slot, is_roundabout: Bool)
+
+// Whether a name leads to a file without coming to one of the step's outputs.
+fn is_source(occupants: [Occupant], is_output: [Bool], at: Int, hops: Int = 4) -> Bool {
+  hops > 0 and not is_output[at] and match occupants[at] {
+    :nothing => false
+    :file => true
+    :link(to, _) => is_source(occupants, is_output, to, hops - 1)
+  }
+}
+
+fn is_in_loop(occupants: [Occupant], at: Int, hops: Int = 4) -> Bool {
+  occupants[at] is :link(to, _) and (hops == 0 or is_in_loop(occupants, to, hops - 1))
+}
+
+test "whatever links there are, a pattern matches just the names that lead to sources" (
+  occupants: [Occupant; 4],
+  chosen: [Bool; 4],
+) {
+  // A command stops at an output that's a loop of links, before it comes to the search.
+  is_output = List.filled_by(4, at => chosen[at] and not is_in_loop(occupants, at))
+  tree = List.filled_by(4, at => match occupants[at] {
+    :nothing => ""
+    :file => "raw/n{at}"
+    :link(to, is_roundabout) => "raw/n{at}>{if is_roundabout { "../via/" } else { "" }}n{to}"
+  })
+
+  (searched, listed) = (each("raw", "via"), each("raw", "via"))
+  slots = List.filled_by(4, at => at)
+  outputs = slots.filter(at => is_output[at]).map(at => "{listed}/n{at}").join(" ")
+  sources = slots.filter(at => is_source(occupants, is_output, at)).map(at => "{searched}/n{at}")
+  expect matched("{searched}/*", "via>raw {tree.join(" ")}", outputs, made: outputs)
+    == sources.join(" ")
+}
+
 table Part | text: Str {
   any_name | "*"
   letter   | "?"
