@@ -21,6 +21,7 @@
 11. `next` says "Nothing to redo." only when the redo list is empty.
 12. A command is never offered as `run` after a setting's recorded value has changed without it.
 13. Typed as printed, each entry runs its command in its recorded folder, and brings me back.
+14. An output is never current while its step's pattern matches a source that the step didn't read.
 
 ## Other rules that a user would notice
 - A hand edit alone doesn't put its step on the redo list, since redoing the step would only destroy
@@ -34,9 +35,11 @@
   tell an edit from a new run.
 - A hard link to an output is a separate file, so what's made from it can be current while the
   output is stale.
-- A record is refused if an output is a symbolic link to the step's input, or to another output. If
-  such a link is made later, `status`, `plan`, `next` and `show` stop until it's undone or the step's
-  record is mended.
+- A record is refused if an output is a symbolic link to the step's input or match, or to another
+  output. If such a link is made later, `status`, `plan`, `next` and `show` stop until it's undone or
+  the step's record is mended. For an input or a match, the message names the link and the file.
+- If an output is a link, that link and any link to it are no matches for its step. The file that it
+  leads to can be one, by its own name or by another link, unless that file is missing.
 - A step needs at least one output, and its files have to exist when it's recorded. Folders can't
   be tracked, so list their files or give a pattern.
 - A pattern's `.` parts and its doubled or final slashes are dropped, as in a file's name. Patterns

@@ -128,6 +128,7 @@ $ stale plan
 
 - Only files match, and links to files. The step's own outputs and .stale.json never do. No wildcard
   matches the leading dot of a name.
+- A record is refused if one of its outputs is a symbolic link to a file that its pattern matches.
 - A pattern is read from the working folder. It's refused if it has no wildcard, has `..` after one,
   or matches nothing when you type it.
 - A later record keeps the patterns and matches them afresh. `--match` can be repeated, and replaces
@@ -177,8 +178,8 @@ and forget to record it, its new results look like hand edits.
   input or setting also changed, or was added or dropped.
 - A hard link to an output is a separate file, like a copy.
 - A file that can't be read stops the report, as does an output that has become a symbolic link to
-  its input or to another output. So does a folder that any step's pattern has to search, if it
-  can't be read.
+  its step's input or match, or to another output. So does a folder that any step's pattern has to
+  search, if it can't be read.
 - A build of `stale` from before patterns ignores them, and drops them if it saves the records.
 
 ## What's proved, and what's only tested

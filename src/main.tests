@@ -1036,6 +1036,25 @@ test "a record is refused if an output is a link to a source that its pattern ma
   })
 }
 
+test "the refusal names the link and the file, however the file is reached" with scenarios {
+  in_monthly(() => {
+    make_link("raw/jan.csv", "latest.csv")
+    make_link("raw", "via")
+    expect_refusal(
+      "record merge --match 'via/*.csv' --out all.csv latest.csv",
+      "latest.csv and via/jan.csv both lead to raw/jan.csv, so merge reads its own output. "
+        + "Have it write to a new file",
+    )
+
+    // The link would also make merge and chart depend on each other.
+    _ = stale("record chart --in raw/jan.csv")
+    expect_refusal(
+      "record merge --in chart.txt --out all.csv latest.csv",
+      linked_message("latest.csv", "raw/jan.csv"),
+    )
+  })
+}
+
 test "reports stop while an output is a link to a match, whether or not the step read it"
     with scenarios {
   in_monthly(() => {

@@ -56,6 +56,7 @@ spec fn has_only_outputs(origins: Map<Text, Origin>, steps: [Step], links: Links
 pub type Tangle =
   | same_name(step: Text)
   | same_output(file: Text, first: Text, second: Text)
+  | linked_output(step: Text, output: Text, input: Text, file: Text)  // Both lead to `file`.
   | cycle(steps: List<Text>)  // Each reads an output of the next, and the last of the first.
 
 pub fn Tangle.message(self) -> Text {
@@ -64,9 +65,17 @@ pub fn Tangle.message(self) -> Text {
     :same_output(file, first, second) if first == second => "{first} lists the output {file} twice"
     :same_output(file, first, second) =>
       "{first} and {second} can't both make {file}. Rename one's output, or forget one of them"
-    :cycle([step]) => "{step} reads its own output. Have it write to a new file"
+    :linked_output(step, output, input, file) if input == file =>
+      "{output} leads to {file}, so {reads_own_output(step)}"
+    :linked_output(step, output, input, file) =>
+      "{output} and {input} both lead to {file}, so {reads_own_output(step)}"
+    :cycle([step]) => reads_own_output(step)
     :cycle(steps) => "steps can't depend on each other: {(steps + [steps[0]]).join(" needs ")}"
   }
+}
+
+fn reads_own_output(step: Str) -> Text {
+  "{step} reads its own output. Have it write to a new file"
 }
 
 // Puts each step after those whose outputs it reads, and otherwise keeps to the given order.
@@ -144,7 +153,16 @@ fn dependencies(steps: [Step], links: Links, matches: Matches) -> List<(Int, Int
     }
 
     for file in matches.needed_by(step) {
-      if origins.get(links.resolve(file)) is some(origin) { edges.push((at, origin.step)) }
+      real = links.resolve(file)
+      origin = origins.get(real) else continue
+      output = origin.output.name
+
+      // This is a cycle too, but one that the step's own lists don't show.
+      if origin.step == at and output != real and output != file {
+        fail Tangle.linked_output(step.name, output, file, real)
+      }
+
+      edges.push((at, origin.step))
     }
   }
 

@@ -113,9 +113,14 @@ fn followed(absolute: Str, edit links_left: Int) -> Text {
     at = join(folder, name)
     if links_left == 0 or not is_link(at) { return at }
     links_left -= 1
-    target = system.decode_file_name(file_details.link_target(path(at)))
-    followed(if target.starts_with("/") { target } else { join(folder, target) }, edit links_left)
+    followed(target_of(at), edit links_left)
   }
+}
+
+// Follows one link, and gives an absolute path.
+fn target_of(link: Str) -> Text {
+  target = system.decode_file_name(file_details.link_target(path(link)))
+  if target.starts_with("/") { target } else { join(parent(link), target) }
 }
 
 fn is_link(absolute: Str) -> Bool {

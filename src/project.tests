@@ -96,9 +96,17 @@ test "links to files match, and every part but ** enters links to folders" {
 
 test "a step's outputs and the records never match, even through links" {
   tree = ".stale.json .other a out records>.stale.json latest>out via>."
-  output = each("out", "latest", "via/out")
+  output = each("out", "via/out")
   expect matched("*", tree, output) == "a"
   expect matched("via/*", tree, output) == "via/a"
+  expect matched(".*", tree, output) == ".other"
+}
+
+test "an output that's a link doesn't match, but the file that it leads to does" {
+  tree = ".stale.json .other a out records>.stale.json latest>out alias>latest twin>out via>."
+  output = each("latest", "via/latest")
+  expect matched("*", tree, output) == "a out twin"
+  expect matched("via/*", tree, output) == "via/a via/out via/twin"
   expect matched(".*", tree, output) == ".other"
 }
 

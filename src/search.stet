@@ -35,10 +35,11 @@ fn Search.add_deleted(edit self, real: Str) {
 // Returns each pattern's matches in turn, for a step that has these outputs.
 pub fn Search.matches(edit self, patterns: [Pattern], outputs: [Text]) -> List<Match> {
   var matches = List<Match>()
-  barred = Set.of((outputs + [records_name]).map(name => resolved(@project.absolute(name))))
+  records = resolved(@project.absolute(records_name))
+  own = OwnOutputs(outputs.map(name => @project.absolute(name)))
   for pattern in patterns {
     for file in @files(pattern) {
-      if barred.has(file.real) { continue }
+      if file.real == records or own.has(file) { continue }
       matches.push(Match { file: @project.from_top(file.spelled), pattern })
     }
   }
@@ -48,6 +49,36 @@ pub fn Search.matches(edit self, patterns: [Pattern], outputs: [Text]) -> List<M
 
 // A path as a pattern reached it, and with its links followed.
 data Place { spelled: Text, real: Text }
+
+// A step's outputs. One that's a link is that link, so a file that it leads to can still match.
+type OwnOutputs { locations: Set<Text>, ends: Set<Text> }
+
+fn OwnOutputs.new(paths: [Text]) -> OwnOutputs {
+  OwnOutputs {
+    locations: Set.of(paths.map(at => location(at))),
+    ends: Set.of(paths.map(at => resolved(at))),
+  }
+}
+
+// Whether this is an output or a link to one, or is found only because an output is deleted.
+fn OwnOutputs.has(self, file: Place) -> Bool {
+  if not @ends.has(file.real) { return false }
+  if io.stat(path(file.real)) is none { return true }
+  var at = location(file.spelled)
+  for _ in 0..max_links {
+    if @locations.has(at) or not is_link(at) { break }
+    at = location(target_of(at))
+  }
+
+  @locations.has(at)
+}
+
+// Follows the links in a path, except for its last name.
+fn location(absolute: Str) -> Text {
+  if not is_link(absolute) { return resolved(absolute) }
+  name = absolute.cut_last('/').1 else panic("the path is absolute")
+  join(resolved(parent(absolute)), name)
+}
 
 fn Search.files(edit self, pattern: Pattern) -> List<Place> {
   var parts = copy pattern.parts

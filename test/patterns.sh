@@ -37,6 +37,15 @@ ln -s .stale.json records
 ln -s all latest
 expect_causes
 
+# An output may be a link to a file that its pattern doesn't match, but not to one that it does.
+ln -s ../outside/a away
+ln -s away alias
+ln -s first.md newest
+"$PROGRAM" record merge --out all away
+expect_causes
+"$PROGRAM" record merge --out all away newest 2>&1 | grep -q '^stale: newest leads to first.md, '
+"$PROGRAM" record merge --out all
+
 # A byte that isn't UTF-8 is one character.
 "$PROGRAM" record merge --match 'outside/?'
 touch "../outside/$(printf '\351')"
