@@ -49,22 +49,25 @@ test "changes that overlap are all kept, whichever folders they come from" (shar
   }
 }
 
+// Each word of `tree` is a file, or a link that's written as NAME>TARGET.
+fn plant(project: Project, tree: Str) {
+  for word in tree.words() {
+    (name, target) = word.cut('>')
+    at = project.absolute(name)
+    io.make_folders(path(parent(at)))
+    match target {
+      none => io.save(path(at), "")
+      some(other) => file_details.make_symlink(path(other), path(at))
+    }
+  }
+}
+
 // Returns the files that a pattern matches for a step with these outputs, if it's typed in `here`.
-// The project is /here. Each word of `tree` is a file, or a link that's written as NAME>TARGET.
-// `made` are the outputs of another step.
+// The project is /here, and `made` are the outputs of another step.
 fn matched(typed: Str, tree: Str, outputs: Str = "", here: Str = "/here", made: Str = "") -> Text {
   project = Project { top: "/here", here }
   with Fs, Disk, FileInfo, FileControl = FakeDisk() {
-    for word in tree.words() {
-      (name, target) = word.cut('>')
-      at = project.absolute(name)
-      io.make_folders(path(parent(at)))
-      match target {
-        none => io.save(path(at), "")
-        some(other) => file_details.make_symlink(path(other), path(at))
-      }
-    }
-
+    plant(project, tree)
     var search = Search(project, [step("other", "", made)])
     found = search.matches([project.pattern_of(typed)], outputs.words().map(name => Text(name)))
     found.map(each => each.file).sorted().join(" ")
@@ -184,6 +187,7 @@ table Part | text: Str {
   x        | "x"
 }
 
+const some_links = "l>a m>/far c/l>../a/a c/x>../l/x c/a>.."
 const some_outputs: List<Text> = ["x", "a/x", "a/a/x", "a/a/.x", "a/.h/x", "b/a/x", "/far/x"]
 
 test "deleting other steps' outputs, and their folders, changes no match" (
@@ -192,8 +196,51 @@ test "deleting other steps' outputs, and their folders, changes no match" (
 ) {
   typed = drawn.filter_map(part => part?.text).join("/")
   if not has_wildcard(typed) { return }
-  links = "l>a m>/far c/l>../a/a c/x>../l/x c/a>.."
   made = some_outputs.join(" ")
   kept = List.filled_by(7, at => if is_deleted[at] { "" } else { some_outputs[at] }).join(" ")
-  expect matched(typed, "{links} {kept}", made: made) == matched(typed, "{links} {made}")
+  expect matched(typed, "{some_links} {kept}", made: made) == matched(typed, "{some_links} {made}")
+}
+
+// Counts the paths that are looked up for `folders`/x, once `folders`/y has been searched for. Each
+// folder also holds this many files that neither pattern matches.
+fn further_lookups(folders: Str, bystanders: Int) -> Int {
+  project = Project { top: "/here", here: "/here" }
+  with Fs, Disk, FileInfo, FileControl = FakeDisk() {
+    plant(project, "l>a {some_outputs.join(" ")}")
+    for folder in ["", "a/", "a/a/", "b/"] {
+      for number in 0..bystanders { plant(project, "{folder}{number} {folder}.{number}") }
+    }
+
+    var search = Search(project, [])
+    _ = search.matches([project.pattern_of("{folders}/y")], [])
+    earlier = Fs.stat_path.calls.size
+    _ = search.matches([project.pattern_of("{folders}/x")], [])
+    Fs.stat_path.calls.size - earlier
+  }
+}
+
+test "another pattern in the same folders doesn't look again at the files that it passes over" (
+  drawn: [Part?; 3],
+) {
+  folders = drawn.filter_map(part => part?.text).join("/")
+  if not has_wildcard(folders) { return }
+  expect further_lookups(folders, bystanders: 2) == further_lookups(folders, bystanders: 0)
+}
+
+test "a pattern has the same matches, whatever was searched for before it" (
+  drawn: [[Part?; 3]; 3],
+) {
+  project = Project { top: "/here", here: "/here" }
+  with Fs, Disk, FileInfo, FileControl = FakeDisk() {
+    plant(project, "{some_links} {some_outputs[1..].join(" ")}")
+    steps = [step("other", "", "x gone/x")]
+    var search = Search(project, steps)
+    for parts in drawn {
+      typed = parts.filter_map(part => part?.text).join("/")
+      if not has_wildcard(typed) { continue }
+      patterns = [project.pattern_of(typed)]
+      var fresh = Search(project, steps)
+      expect search.matches(patterns, []) == fresh.matches(patterns, [])
+    }
+  }
 }
