@@ -1,10 +1,12 @@
 // Finds the files that patterns match. Every path here is absolute.
 part of project
 
-// One command's search. It lists each folder once, however many patterns look in it.
+// One command's search. It lists each folder once, however many patterns look in it, and finds the
+// way on from there once for each wildcard part.
 pub type Search {
   project: Project,
   listings: Map<Text, List<Text>> = Map(),
+  known_subfolders: Map<(Text, Text), List<Place>> = Map(),  // by folder and part
   // A deleted output is found as if it were still there. These have their links followed.
   deleted: Set<Text> = Set(),
   toward_deleted: Map<Text, Set<Text>> = Map(),  // each folder above one, and the names on the way
@@ -91,19 +93,32 @@ fn Search.files(edit self, pattern: Pattern) -> List<Place> {
   while pending.pop() is some((folder, at)) {
     if not seen.add((folder.spelled, at)) { continue }  // A second ** gives many ways to get here.
 
+    if at == parts.size - 1 {
+      files += @entries(folder, parts[at]).filter(entry => entry.is_file).map(entry => entry.place)
+      continue
+    }
+
     is_any_depth = parts[at] == any_folders
     if is_any_depth { pending.push((folder, at + 1)) }
-    for name in @names(folder, parts[at]) {
-      entry = @entry(folder, name, follows_links: not is_any_depth) else continue
-      if at == parts.size - 1 {
-        if entry.is_file { files.push(entry.place) }
-      } else if entry.is_folder {
-        pending.push((entry.place, if is_any_depth { at } else { at + 1 }))
-      }
+    for below in @subfolders(folder, parts[at]) {
+      pending.push((below, if is_any_depth { at } else { at + 1 }))
     }
   }
 
   files
+}
+
+// Telling folders from files takes a lookup of every name that fits, so the answer is kept.
+fn Search.subfolders(edit self, folder: Place, part: Text) -> List<Place> {
+  if @known_subfolders.get((folder.spelled, part)) is some(known) { return known }
+  found = @entries(folder, part).filter(entry => entry.is_folder).map(entry => entry.place)
+  if has_wildcard(part) { @known_subfolders[(folder.spelled, part)] = found }
+  found
+}
+
+fn Search.entries(edit self, folder: Place, part: Str) -> List<Entry> {
+  names = @names(folder, part)
+  names.filter_map(name => @entry(folder, name, follows_links: part != any_folders))
 }
 
 // The names to try in a folder. A literal part needs no listing, so its name may not be there.
