@@ -424,6 +424,40 @@ test "a change spreads one step at a time, and stops where a result is identical
   })
 }
 
+// Runs a test once split has made two parts. merge has read both, peek the first and tail the last.
+fn in_parts(scene: fn()) {
+  in_project(() => {
+    for name in "parts/a parts/b all first last".words() { write_file(name, "1") }
+    _ = stale("record split --in raw --out parts/a parts/b")
+    _ = stale("record merge --in parts/a parts/b --out all")
+    _ = stale("record peek --in parts/a --out first")
+    _ = stale("record tail --in parts/b --out last")
+    write_file("raw", "new")
+    scene()
+  })
+}
+
+const one_part_less = """
+  Recorded split.
+    in   raw      changed
+    out  parts/a  identical
+    out  parts/b  no longer listed
+  """
+
+test "a dropped output that's missing or different makes its readers stale" with scenarios {
+  in_parts(() => {
+    if each(true, false) { remove_file("parts/b") } else { write_file("parts/b", "2") }
+    expect stale("record split --out parts/a")
+      == "{one_part_less}\nNo change for: peek\nNow stale: merge, tail"
+  })
+}
+
+test "a dropped output that's still as it was read makes nothing stale" with scenarios {
+  in_parts(() => {
+    expect stale("record split --out parts/a") == "{one_part_less}\nNo change for: merge, peek"
+  })
+}
+
 test "a step that read a hand edit is stale once that's undone, though nothing was made since"
     with scenarios {
   in_analysis(() => {
