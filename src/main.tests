@@ -11,7 +11,7 @@ import ./analyst {
   Event, FileNumber, Reads, Run, Script, StepNumber, Value, Variation, World, file_count,
   input_name, pattern_text, step_count,
 }
-import ./skeptic { expect_true_causes }
+import ./skeptic { expect_true_causes, expect_true_readers }
 
 // Runs a test in a new project, whose files are there but not yet recorded.
 fn in_project(scene: fn()) {
@@ -1330,12 +1330,14 @@ fn happen(edit world: World, event: Event) {
   }
 
   // Every file is written again, which is a mere touch for those that the event leaves alone.
+  before = copy world
   is_accepted = world.apply(event)
   write_files(world)
 
   arguments = command else return
   if is_accepted {
-    _ = stale(arguments)
+    printed = stale(arguments)
+    if event is :run(step) | :vary(step, _) { expect_true_readers(before, world, step, printed) }
   } else {
     records = read_file(".stale.json")
     expect run_command(arguments).exit_code == 2 and read_file(".stale.json") == records
@@ -1460,6 +1462,23 @@ test "status, plan, next and show agree with the model, whatever the analyst doe
       expect_agreement(world)
       expect_same_records(world)
     }
+  })
+}
+
+// Drawn histories seldom drop an output that has a reader, and has changed too.
+test "a record that drops an output says just which steps are now stale" (
+  reads: Reads,
+  step: StepNumber,
+  is_second: Bool,
+  contents: Value?,
+) with scenarios {
+  set_time_limit(120s)
+  var world = World.new(reads)
+  file = world.outputs(step)[if is_second { 1 } else { 0 }]
+  in_world(copy world, () => {
+    happen(edit world, if contents is some(value) { :write(file, value) } else { :delete(file) })
+    happen(edit world, :vary(step, :toggle_output(file)))
+    expect_agreement(world)
   })
 }
 

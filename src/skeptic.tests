@@ -1,5 +1,5 @@
-// Reads a printed plan, and checks every reason that it gives against the model's project.
-import ./analyst { World, input_name, number, pattern_text }
+// Reads a printed plan or record, and checks what it says against the model's project.
+import ./analyst { World, file_count, input_name, number, pattern_text }
 
 // `goals` are the outputs that the plan was narrowed to, if any.
 pub fn expect_true_causes(world: World, plan: Str, goals: [Int] = []) {
@@ -85,4 +85,27 @@ fn input_change(world: World, step: Int, file: Int) -> Text? {
   made = world.last_runs[maker].files[file]
   if now is not none and now != made { return "{name} was edited by hand" }
   if made == was { none } else { "s{maker} last made a different {name}" }
+}
+
+// Checks what a step's record says of the steps that read its outputs, or those that it just dropped.
+pub fn expect_true_readers(before: World, world: World, maker: Int, printed: Str) {
+  made = world.outputs(maker)
+  made_before = List.filled_by(file_count, file => file).filter(file => before.maker(file) == maker)
+  stale = world.steps().filter(step => {
+    world.new_matches(step).any(file => made.has(file)) or world.inputs(step).any(file => {
+      (made + made_before).has(file) and world.files[file] != world.last_runs[step].files[file]
+    })
+  })
+
+  readers = world.steps().filter(step => world.inputs(step).any(file => made.has(file)))
+  expect named(printed, "Now stale: ") == stale
+  expect named(printed, "No change for: ") == readers.filter(step => not stale.has(step))
+
+  // The plan has to bear the record out.
+  expect stale.all(step => not changes(world, step).is_empty())
+}
+
+fn named(printed: Str, heading: Str) -> List<Int> {
+  line = printed.lines().first_where(each => each.starts_with(heading)) else return []
+  line.trim_prefix(heading).split_text(", ").map(name => number(name)).sorted()
 }
