@@ -82,6 +82,9 @@
 - A missing source makes its readers stale. A missing output makes its readers possibly stale, if
   they read what its step last made, and leaves that step's other outputs as they were.
 - What was made from a hand-edited file is current, unless that file's step is on the redo list.
+- When a record drops an output, "Now stale" also names each step that read it, by any name, if it's
+  now missing, no longer a file, or not what that step read. So the record has to read that file,
+  and stops if it can't. A dropped output that no step read isn't opened.
 - A record warns if an output changed and no input or setting did, but it still takes the new result.
 - A file that's there but can't be read, or that changes while it's read, stops the command. A name
   whose links can't be followed, as in a loop, stops even a command about other steps, apart from

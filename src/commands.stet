@@ -47,10 +47,27 @@ pub fn record(name: Str, recording: Recording) -> Text {
     step = observe(project, steps, before else Step { name, outputs: [] }, recording)
     if at is some(known) { steps[known] = step } else { steps.push(step) }
     pipeline = arrange(project, steps)  // This refuses a record that would tangle the steps.
-    printed = report.recorded(before, step) + report.readers(pipeline.readers_of(name))
+    lost = if before is some(last) { lost_inputs(project, pipeline, last, step) } else { Set() }
+    printed = report.recorded(before, step) + report.readers(pipeline.readers_of(name, lost))
   })
 
   printed
+}
+
+// What steps have read of the outputs that a record drops, where that's now missing or different.
+fn lost_inputs(project: Project, pipeline: Pipeline, last: Step, step: Step) -> Set<File> {
+  kept = Set.of(step.outputs.map(output => output.name))
+  dropped = last.outputs.filter(output => not kept.has(output.name))
+  if dropped.is_empty() { return Set() }
+  real_names = Set.of(dropped.filter_map(output => project.real_name(output.name)))
+  inputs = pipeline.steps.flat_map(reader => {
+    reader.inputs.filter(input => real_names.has(pipeline.links.resolve(input.name)))
+  })
+
+  // A dropped output may have given way to a folder, which counts as missing here.
+  names = Set.of(inputs.map(input => input.name)).keys().filter(name => project.has_file(name))
+  now = project.snapshot(names)
+  Set.of(inputs.filter(input => now.get(input.name) != input.fingerprint))
 }
 
 // Nothing changes but wanted values, each in a step that was chosen and to a value that was typed.

@@ -452,6 +452,37 @@ test "a dropped output that's missing or different makes its readers stale" with
   })
 }
 
+test "a step that read a dropped output through a link is stale too" with scenarios {
+  in_parts(() => {
+    make_link("parts/b", "alias")
+    _ = stale("record tail --in alias")
+    remove_file("parts/b")
+    expect stale("record split --out parts/a").ends_with("\nNow stale: merge, tail")
+  })
+}
+
+test "an output can be dropped once it's a folder, or a loop of links that no step reads"
+    with scenarios {
+  in_parts(() => {
+    remove_file("parts/b")
+    write_file("parts/b/1", "1")
+    expect stale("record split --out parts/a parts/b/1").ends_with("\nNow stale: merge, tail")
+    remove_file("all")
+    make_link("all", "all")
+    _ = stale("record merge --in parts/a --out chart")
+  })
+}
+
+test "a dropped output that can't be read stops the record, but only if a step read it"
+    with scenarios {
+  in_parts(() => {
+    main_host().edit_disk((edit disk) => disk.denied = ["parts/b"])
+    expect_refusal("record split --out parts/a", "/here/parts/b: access is denied")
+    for step in ["merge", "tail"] { _ = stale("forget {step}") }
+    expect stale("record split --out parts/a") == "{one_part_less}\nNo change for: peek"
+  })
+}
+
 test "a dropped output that's still as it was read makes nothing stale" with scenarios {
   in_parts(() => {
     expect stale("record split --out parts/a") == "{one_part_less}\nNo change for: merge, peek"

@@ -275,9 +275,11 @@ fn Pipeline.needed_for(self, goals: [Int]) -> List<Step> {
 // A step that reads another's outputs, and whether it read just what that step last made.
 pub data Reader { step: Text, read_the_same: Bool }
 
-pub fn Pipeline.readers_of(self, maker: Str) -> List<Reader> {
+// `lost` are the inputs that the maker has just stopped listing, and that aren't as they were read.
+pub fn Pipeline.readers_of(self, maker: Str, lost: Set<File>) -> List<Reader> {
   @steps.filter_map(step => {
-    if @matches.new_to(step).any(found => @made_by(maker, found.file) is not none) {
+    if step.inputs.any(input => lost.has(input))
+        or @matches.new_to(step).any(found => @made_by(maker, found.file) is not none) {
       return Reader { step: step.name, read_the_same: false }
     }
 

@@ -95,6 +95,15 @@ pub fn Project.links(self, names: [Text]) -> Links {
   links
 }
 
+// Where one name leads now. Returns none if its links can't be followed, which in a name that isn't
+// tracked is no reason to stop.
+pub fn Project.real_name(self, name: Str) -> Text? {
+  real = resolved(@absolute(name)) catch io.Error { reason: :invalid | :denied, .. } { return none }
+  @from_top(real)
+}
+
+pub fn Project.has_file(self, name: Str) -> Bool { io.stat(@path_of(name))?.kind == :file }
+
 // Follows the links in a path, even to a file that's missing, as a deleted output is.
 fn resolved(absolute: Str) -> Text {
   var links_left = max_links
@@ -137,18 +146,12 @@ pub fn Project.ways(self, steps: [Step]) -> Ways {
   var ways = Map<Text, Text>()
   for folder in Set.of(steps.filter_map(step => step.command?.folder)) {
     at = @absolute_folder(folder)
-    if not @is_here(at) {
+    if @real_name(at) != @from_top(@here) {
       ways[folder] = if @here == @top { folder } else { at }
     }
   }
 
   ways
-}
-
-// A recorded folder may since have become a link, or something that can't be entered.
-fn Project.is_here(self, absolute: Str) -> Bool {
-  real = resolved(absolute) catch io.Error { reason: :invalid | :denied, .. } { return false }
-  real == @here
 }
 
 // Reads the named files in full. Sizes and times are no shortcut, since an edit can keep both.

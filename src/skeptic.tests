@@ -87,7 +87,8 @@ fn input_change(world: World, step: Int, file: Int) -> Text? {
   if made == was { none } else { "s{maker} last made a different {name}" }
 }
 
-// Checks what a step's record says of the steps that read its outputs, or those that it just dropped.
+// Checks what a step's record says of the steps that read its outputs, or those that it just
+// dropped.
 pub fn expect_true_readers(before: World, world: World, maker: Int, printed: Str) {
   made = world.outputs(maker)
   made_before = List.filled_by(file_count, file => file).filter(file => before.maker(file) == maker)
