@@ -38,10 +38,14 @@ fn Search.add_deleted(edit self, real: Str) {
 pub fn Search.matches(edit self, patterns: [Pattern], outputs: [Text]) -> List<Match> {
   var matches = List<Match>()
   records = resolved(@project.absolute(records_name))
-  own = OwnOutputs(outputs.map(name => @project.absolute(name)))
+  own = outputs.map(name => @project.absolute(name)).group_by(output => resolved(output))
   for pattern in patterns {
     for file in @files(pattern) {
-      if file.real == records or own.has(file) { continue }
+      if file.real == records { continue }
+      if own.get(file.real) is some(alike) and alike.any(output => file.is_output(output)) {
+        continue
+      }
+
       matches.push(Match { file: @project.from_top(file.spelled), pattern })
     }
   }
@@ -52,27 +56,19 @@ pub fn Search.matches(edit self, patterns: [Pattern], outputs: [Text]) -> List<M
 // A path as a pattern reached it, and with its links followed.
 data Place { spelled: Text, real: Text }
 
-// A step's outputs. One that's a link is that link, so a file that it leads to can still match.
-type OwnOutputs { locations: Set<Text>, ends: Set<Text> }
-
-fn OwnOutputs.new(paths: [Text]) -> OwnOutputs {
-  OwnOutputs {
-    locations: Set.of(paths.map(at => location(at))),
-    ends: Set.of(paths.map(at => resolved(at))),
-  }
-}
-
-// Whether this is an output or a link to one, or is found only because an output is deleted.
-fn OwnOutputs.has(self, file: Place) -> Bool {
-  if not @ends.has(file.real) { return false }
-  if io.stat(path(file.real)) is none { return true }
-  var at = location(file.spelled)
+// The output leads to the same file as this place, but it may be a link to a source. Returns
+// whether the place is the output itself or a link to it, or was found only because the output is
+// deleted.
+fn Place.is_output(self, output: Str) -> Bool {
+  if output == @real or io.stat(path(@real)) is none { return true }
+  goal = location(output)
+  var at = location(@spelled)
   for _ in 0..max_links {
-    if @locations.has(at) or not is_link(at) { break }
+    if at == goal or not is_link(at) { break }
     at = location(target_of(at))
   }
 
-  @locations.has(at)
+  at == goal
 }
 
 // Follows the links in a path, except for its last name.
