@@ -1,9 +1,9 @@
 # Notes
 
 ## Open questions about the spec
-- Should `next` really print just the entry when that step's output was edited by hand? Its ticket
-  says so, but redoing the step would overwrite the edit with no warning, against SPEC.md and rule 4.
-  For now the rule wins: the plan's warnings about that step's own outputs come before the entry.
+- Should the plan put a command that changes folder itself, such as `cd prep && make`, in
+  parentheses? Rule 13 holds only if the command leaves the shell where it was, and the ticket gives
+  no row for this. For now a command is printed as it was recorded, and README.md says to add them.
 
 ## Rules that must always hold
 1. An output is never called current if it, an input or a setting differs from the record, or if it
@@ -29,7 +29,8 @@
 - A setting is out of date only when the analyst says so, with `stale set`. Settings that live in a
   file are tracked by making that file an input.
 - The redo list has only the steps that need redoing, or may, and not the current ones.
-- `next` flags no hand edit to another step's output, and none when there's nothing to redo.
+- `next` puts the warnings about its step's hand edits before the entry. It flags no hand edit to
+  another step's output, and none when there's nothing to redo.
 - The counts of steps in `plan`'s headline and after `next`'s entry have commas, as in 19,999.
 - `record` doesn't ask before it takes an output that's labeled as edited by hand, since it can't
   tell an edit from a new run.

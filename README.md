@@ -176,10 +176,17 @@ and forget to record it, its new results look like hand edits.
   as outputs. If the step hasn't been named yet, the command's second word is taken for its name.
 - Recording a step without running it takes its hand edits as results. There's no warning if an
   input or setting also changed, or was added or dropped.
+- An output that's a symbolic link stands for the file that it leads to, so its step is taken to make
+  that file.
 - A hard link to an output is a separate file, like a copy.
 - A file that can't be read stops the report, as does an output that has become a symbolic link to
   its step's input or match, or to another output. So does a folder that any step's pattern has to
   search, if it can't be read.
+- An entry can't bring you back if its command changes folder itself. Record such a command in
+  parentheses, as in `--command '(cd prep && make)'`. And the plan doesn't check that a command's
+  folder is still there, and still in the project.
+- While a command is to be adapted because a record changed a setting, older builds of `stale` refuse
+  the records.
 - A build of `stale` from before patterns ignores them, and drops them if it saves the records.
 
 ## What's proved, and what's only tested
@@ -234,6 +241,9 @@ The records (src/commands.stet, src/project.stet and src/main.stet):
 - `record` and `forget` don't lose, change or add the record of any step but the one that's named.
 - `set` changes nothing but wanted values: only in the chosen steps, and only to what was typed for
   that setting.
+- A record without `--command` keeps the step's command and its folder. If it changes a setting's
+  recorded value, it marks the command as one to adapt, and it never removes that mark. That a marked
+  command is printed with `adapt`, and that nothing else marks one, is only tested.
 - None of the three succeeds without saving, and `status`, `plan`, `next` and `show` write to no file.
 - If `record` refuses a step, or stops at a file that it can't read, it hasn't begun to save.
 - The records that a command changes are loaded only after a lock has been taken.
@@ -254,7 +264,8 @@ names changes while a command runs, a cause may name the wrong kind of change.
 
 - Taking fingerprints (so that a touch changes nothing), following links, and finding the step that
   makes a named output.
-- Reading a pattern, and finding and sorting its matches, including deleted outputs.
+- Reading a pattern, and finding and sorting its matches, including deleted outputs and sources that
+  an output links to.
 - That every step in the records is handed on, unchanged, to be ordered and labeled.
 - That `record` puts the right files and values in its own step's record, and that `set` reaches
   every step that it should.
@@ -267,15 +278,17 @@ names changes while a command runs, a cause may name the wrong kind of change.
   taking the right lock, and holding it until the save.
 - The rest of reading the command line: splitting it, finding the step's name, patterns, settings and
   command, and which word a refusal names.
-- The printed text and the exit codes, including the warning from `record`, and that the plan's
-  `stale record` works as it's printed.
+- The printed text and the exit codes, including the warning from `record`, and its "Now stale" and
+  "No change for".
+- That an entry works as it's printed: its `stale record`, and its `cd` there and back.
 
-The tests compare `status`, `plan` and `show` with a separate model on generated histories of four
-steps. In those the analyst edits and deletes files, changes settings, forgets steps, changes their
-lists of files and their patterns, adds matches, records old values, reads through a link, and names
-outputs. Each of those plans is also compared with what `next` prints. Other tests run two commands
-at once, cut the power during saves, and run the built program on 20,000 steps, on 50,000 matches
-and on a file of 1 GB.
+The tests compare `record`, `status`, `plan` and `show` with a separate model on generated histories
+of four steps. In those the analyst edits and deletes files, changes settings, forgets steps, changes
+their lists of files and their patterns, adds matches, records old values, gives commands again,
+reads through a link, and names outputs. Each of those plans is also compared with what `next`
+prints. Other tests run two commands at once, cut the power during saves, and type plans into a
+shell. They run the built program on 20,000 steps, on 50,000 matches, on 500 `**` patterns over
+50,000 files, and on a file of 1 GB.
 
 ### Checked at run time
 
