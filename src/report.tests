@@ -40,3 +40,9 @@ test "a record warns exactly if an output changed, and no input or setting did" 
   expect recorded(last, step).contains("\n!  An output changed")
     == (is_output_changed and read_the_same and not is_setting_changed)
 }
+
+test "both of the headline's counts have commas" {
+  doubted = Verdict { is_outdated: false, is_doubted: true, lacks_output: false }
+  verdicts = List.filled(1000, doubted) + [Verdict { ..doubted, is_outdated: true }]
+  expect headline(verdicts) == "1,001 steps to redo, of which 1,000 may turn out not to need it."
+}
