@@ -155,7 +155,11 @@ fn headline(verdicts: [Verdict]) -> Text {
   doubted = due - verdicts.count(verdict => verdict.must_redo())
   if due == 0 { return nothing_to_redo }
   total = "{due.with_noun("step", "steps")} to redo"
-  if doubted == 0 { "{total}." } else { "{total}, of which {doubted} may turn out not to need it." }
+  if doubted == 0 {
+    "{total}."
+  } else {
+    "{total}, of which {doubted.with_commas()} may turn out not to need it."
+  }
 }
 
 fn edit_warning(file: Str, step: Step, verdict: Verdict) -> Text {
