@@ -1,4 +1,4 @@
-import ./analyst { Event, Reads, World, number }
+import ./model/analyst { Event, Reads, World, number }
 import ./samples { analysis, assess, snapshot }
 
 // Lists the outputs that aren't current.
@@ -55,7 +55,7 @@ test "a redone step clears doubts only if its results are identical" {
   expect labels(steps, changed: "raw clean") == "summary=stale notes=stale chart=possibly_stale"
 }
 
-// main.tests does this through the whole program, but can afford far fewer histories.
+// model/histories.tests does this through the whole program, but can afford far fewer histories.
 test "the labels agree with the model's" (reads: Reads, events: List<Event>) {
   var world = World.new(reads)
   for event in events {

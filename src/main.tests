@@ -7,14 +7,10 @@ import server/scenarios {
 }
 import shlex
 import system
-import ./analyst {
-  Event, FileNumber, Reads, Run, Script, StepNumber, Value, Variation, World, file_count,
-  input_name, pattern_text, step_count,
-}
-import ./skeptic { expect_true_causes, expect_true_readers }
+import ./model/analyst { Value }
 
 // Runs a test in a new project, whose files are there but not yet recorded.
-fn in_project(scene: fn()) {
+pub fn in_project(scene: fn()) {
   files: List<(Str, [u8])> = [
     ("raw", "1"),
     ("clean", "2"),
@@ -39,19 +35,19 @@ fn in_analysis(scene: fn()) {
 }
 
 // Runs a command that has to succeed, and returns what it printed, less the last line break.
-fn stale(arguments: Str) -> Text {
+pub fn stale(arguments: Str) -> Text {
   ran = run_command(arguments)
   expect ran.stderr == "" and ran.exit_code == 0
   ran.stdout.trim_suffix("\n")
 }
 
-fn expect_refusal(arguments: Str, message: Str) {
+pub fn expect_refusal(arguments: Str, message: Str) {
   before = read_file(".stale.json")
   expect run_command(arguments) == CommandResult { exit_code: 2, stderr: "stale: {message}\n" }
   expect read_file(".stale.json") == before
 }
 
-fn make_link(target: Path, at: Path) {
+pub fn make_link(target: Path, at: Path) {
   main_host().edit_disk((edit disk) => {
     with Fs, Disk, FileInfo, FileControl = edit disk { file_details.make_symlink(target, at) }
   })
@@ -1294,277 +1290,6 @@ test "a reader that goes away ends the tool with 141" with scenarios {
     process = start_command("record a -o clean")
     process.close_output()
     expect process.wait_for_exit(1m) == 141
-  })
-}
-
-// Runs a test in a project that has the model's files and steps, which are recorded last first.
-fn in_world(world: World, scene: fn()) {
-  in_project(() => {
-    make_link(".", "via")
-    write_files(world)
-    for step in reverse 0..step_count { _ = stale(first_record(step, world.script(step))) }
-    scene()
-  })
-}
-
-fn write_files(world: World) {
-  for file, contents in world.files {
-    if contents is some(value) {
-      write_file("f{file}", "{value}")
-    } else if read_file("f{file}") is not none {
-      remove_file("f{file}")
-    }
-  }
-}
-
-fn names(files: [Int]) -> Text { files.map(file => "f{file}").join(" ") }
-
-fn input_names(step: Int, script: Script) -> Text {
-  script.inputs.map(file => input_name(step, file)).join(" ")
-}
-
-fn pattern_option(step: Int, script: Script) -> Text {
-  if script.has_pattern { "--match '{pattern_text(step)}'" } else { "--no-match" }
-}
-
-fn first_record(step: Int, script: Script) -> Text {
-  pattern = if script.has_pattern { pattern_option(step, script) } else { "" }
-  lists = "--in {input_names(step, script)} {pattern} --out {names(script.outputs)}"
-  "record s{step} {lists} --setting k={step} --setting n={script.setting} --command make{step}"
-}
-
-// A later record leaves out the setting k, and whatever else the variation doesn't call for.
-fn record(world: World, step: Int, variation: Variation?) -> Text {
-  script = world.script(step, variation)
-  if not world.steps().has(step) { return first_record(step, script) }
-  list = match variation {
-    some(:as_last_time) => return "record s{step}"
-    none | some(:with_value(_)) => ""
-    some(:with_command) => "--command make{step}"
-    some(:toggle_input(_)) => "--in {input_names(step, script)}"
-    some(:toggle_pattern) => pattern_option(step, script)
-    some(:toggle_output(_)) => "--out {names(script.outputs)}"
-  }
-
-  "record s{step} {list} --setting n={script.setting}"
-}
-
-// Has something happen both in the model and in the project.
-fn happen(edit world: World, event: Event) {
-  command: Text? = match event {
-    :write(_, _) | :delete(_) => none
-    :set(none, value) => "set n={value}"
-    :set(some(step), value) => "set n={value} --step s{step}"
-    :run(step) => record(world, step, none)
-    :vary(step, variation) => record(world, step, variation)
-    :forget(step) => "forget s{step}"
-  }
-
-  // Every file is written again, which is a mere touch for those that the event leaves alone.
-  before = copy world
-  is_accepted = world.apply(event)
-  write_files(world)
-
-  arguments = command else return
-  if is_accepted {
-    printed = stale(arguments)
-    if event is :run(step) | :vary(step, _) { expect_true_readers(before, world, step, printed) }
-  } else {
-    records = read_file(".stale.json")
-    expect run_command(arguments).exit_code == 2 and read_file(".stale.json") == records
-  }
-}
-
-// Returns the step that a line of the plan recommends, as "2. s3 (stale)" does.
-fn recommended(line: Str) -> StepNumber? {
-  if line.starts_with(" ") { return none }
-  StepNumber.of(try (try line.cut_text(". s").1).cut(' ').0.to_int())
-}
-
-// What next should print, cut from the plan's text. `listed` has that plan's steps, in order.
-fn first_of_plan(world: World, plan: Str, listed: [Int]) -> Text {
-  first = listed.first()
-    else return if world.steps().is_empty() { plan } else { "Nothing to redo." }
-  paragraphs = plan.split_text("\n\n").list()
-  warnings = paragraphs.filter(paragraph => {
-    world.outputs(first).any(file => paragraph.starts_with("!  f{file} "))
-  })
-
-  entry = paragraphs.first_where(each => each.starts_with("1. ")) else panic("a step is listed")
-  count = match listed.size - 1 {
-    0 => ""
-    1 => "\n\n1 more step after that."
-    more => "\n\n{more} more steps after that."
-  }
-
-  (warnings + [entry.trim_prefix("1. ")]).join("\n\n") + count
-}
-
-// The rows that end a step's entry in the plan.
-fn instructions(world: World, step: Int) -> Text {
-  wanted = " --setting n={world.script(step).setting}"
-  (heading, options) = if world.last_runs[step].needs_adapting {
-    ("adapt", " --setting k={step}{wanted}")
-  } else if world.asked[step] is not none {
-    ("adapt", wanted)
-  } else {
-    ("run  ", "")
-  }
-
-  "   {heading} make{step}\n   then  stale record s{step}{options}\n"
-}
-
-// Checks status, plan and next, when they're asked about these outputs, or about all if there are
-// none. A second output is named through the link.
-fn expect_agreement(world: World, goals: [Int] = []) {
-  steps = world.behind(goals)
-  outputs = steps.flat_map(step => world.outputs(step))
-  named = List.filled_by(goals.size, at => input_name(at, goals[at])).join(" ")
-  status = run_command("status --check {named}")
-  is_current = outputs.all(file => world.label(file) == "current")
-  expect status.stderr == "" and status.exit_code == if is_current { 0 } else { 1 }
-
-  rows = status.stdout.lines().map(row => row.words().list().join(" "))
-  expected = steps.flat_map(step => {
-    world.outputs(step).map(file => "{world.label(file)} f{file} from s{step}")
-  })
-
-  // The rows are followed by a blank line and the counts. An empty project only says how to begin.
-  expect rows.size == if expected.is_empty() { 1 } else { expected.size + 2 }
-  expect rows[..expected.size].sorted() == expected.sorted()
-
-  // No command has changed any of her files.
-  for file, value in world.files { expect read_file("f{file}") == value.map(n => "{n}") }
-
-  plan = stale("plan {named}")
-  expect_true_causes(world, plan, goals)
-
-  var listed = List<Int>(), flagged = List<Text>()
-  for line in plan.lines() {
-    if line.strip_prefix("!  ") is some(warning) { flagged.push(warning.cut(' ').0) }
-    step = recommended(line) else continue
-    expect not listed.any(earlier => world.depends(earlier, step))
-    expect "{plan}\n".contains(instructions(world, step))
-    for file in world.outputs(step) {
-      expect flagged.has("f{file}") == (world.label(file) == "edited by hand")
-    }
-
-    listed.push(step)
-  }
-
-  expect listed.sorted() == steps.filter(step => world.is_due(step))
-  edited = outputs.filter(file => world.label(file) == "edited by hand")
-  expect flagged.sorted() == edited.map(file => "f{file}").sorted()
-  expect stale("next {named}") == first_of_plan(world, plan, listed)
-}
-
-// How the SHA-256 digests of "0", "1" and "2" begin.
-const digests = ["5feceb66ffc8", "6b86b273ff34", "d4735e3a265e"]
-
-fn digest(run: Run, file: Int) -> Text { digests[run.files[file] else panic("it was recorded")] }
-
-// Every step is compared after every event, so a command that touched another's record would show.
-fn expect_same_records(world: World) {
-  if world.steps().is_empty() { return }
-  expected = world.steps().map(step => {
-    run = world.last_runs[step]
-    asked = if world.asked[step] is some(value) { " (should be {value})" } else { "" }
-    pattern = if run.script.has_pattern { " match {pattern_text(step)}" } else { "" }
-    rows = ["s{step} {if run.needs_adapting { "adapt" } else { "run" }} make{step}{pattern}"]
-      + run.inputs.map(file => "in {digest(run, file)} {input_name(step, file)}")
-      + ["set k={step} set n={run.script.setting}{asked}"]
-      + run.script.outputs.map(file => "out {digest(run, file)} f{file}")
-    rows.join(" ")
-  })
-
-  shown = stale("show").split_text("\n\n").map(entry => entry.words().list().join(" "))
-  expect shown.sorted() == expected
-}
-
-test "status, plan, next and show agree with the model, whatever the analyst does" (
-  reads: Reads,
-  events: List<Event>,
-) with scenarios {
-  set_time_limit(120s)
-  var world = World.new(reads)
-  in_world(copy world, () => {
-    for event in events {
-      happen(edit world, event)
-      expect_agreement(world)
-      expect_same_records(world)
-    }
-  })
-}
-
-// Drawn histories seldom drop an output that has a reader, and has changed too.
-test "a record that drops an output says just which steps are now stale" (
-  reads: Reads,
-  step: StepNumber,
-  is_second: Bool,
-  contents: Value?,
-) with scenarios {
-  set_time_limit(120s)
-  var world = World.new(reads)
-  file = world.outputs(step)[if is_second { 1 } else { 0 }]
-  in_world(copy world, () => {
-    happen(edit world, if contents is some(value) { :write(file, value) } else { :delete(file) })
-    happen(edit world, :vary(step, :toggle_output(file)))
-    expect_agreement(world)
-  })
-}
-
-// The model's labels are those of the whole project, so narrowing can't change one unnoticed.
-test "status, plan and next agree with the model, whichever outputs are named" (
-  reads: Reads,
-  events: List<Event>,
-  other: FileNumber,
-) with scenarios {
-  set_time_limit(120s)
-  var world = World.new(reads)
-  in_world(copy world, () => {
-    for event in events { happen(edit world, event) }
-    for file in 0..file_count {
-      if world.maker(file) is none {
-        expect_refusal("status f{file}", "no step makes f{file}")
-        expect_refusal("next f{file}", "no step makes f{file}")
-        continue
-      }
-
-      expect_agreement(world, [file])
-      if world.maker(other) is not none { expect_agreement(world, [other, file]) }
-    }
-  })
-}
-
-// This doesn't use the model's labels, so it would catch a rule that's wrong in both.
-test "following the plan gives the same files as running everything again" (
-  reads: Reads,
-  events: List<Event>,
-) with scenarios {
-  set_time_limit(120s)
-  var world = World.new(reads)
-  in_world(copy world, () => {
-    for event in events { happen(edit world, event) }
-    for file in 0..file_count {
-      if world.maker(file) is none and world.files[file] is none {
-        happen(edit world, :write(file, 0))
-      }
-    }
-
-    // She gives up her hand edits, since no run would make them again.
-    for row in stale("status").lines() {
-      rest = row.strip_prefix("edited by hand  f") else continue
-      happen(edit world, :delete(rest.cut(' ').0.to_int() else panic("it's a file's number")))
-    }
-
-    expected = world.rebuilt()
-    for step in stale("plan").lines().filter_map(line => recommended(line)) {
-      // She skips a step whose doubts have been cleared in the meantime.
-      if stale("plan").contains(". s{step} (") { happen(edit world, :run(step)) }
-    }
-
-    expect world.files == expected
-    if not world.steps().is_empty() { expect stale("plan") == "Nothing to redo." }
   })
 }
 

@@ -1,8 +1,8 @@
-import ./analyst { Event, Reads, Value, World }
+import ./model/analyst { Event, Reads, Value, World }
 import ./samples { assess }
-import ./skeptic { expect_true_causes }
+import ./model/skeptic { expect_true_causes }
 
-// main.tests does this through the whole program, but can afford far fewer histories.
+// model/histories.tests does this through the whole program, but can afford far fewer histories.
 test "each listed step has a cause, and each cause and chain is true" (
   reads: Reads,
   events: List<Event>,

@@ -1,5 +1,5 @@
 // Short ways to write steps in tests.
-import ./analyst { World, input_name, pattern_text }
+import ./model/analyst { World, input_name, pattern_text }
 import ./assessment { Assessment }
 import ./patterns { Match, Pattern }
 import ./pipeline { Pipeline }
