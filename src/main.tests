@@ -25,11 +25,31 @@ pub fn in_project(scene: fn()) {
 }
 
 // The same, once three steps have been recorded: raw -> clean -> summary -> chart.
-fn in_analysis(scene: fn()) {
+pub fn in_analysis(scene: fn()) {
   in_project(() => {
     _ = stale("record plotting -i summary style -o chart -c 'Rscript plot.R'")
     _ = stale("record cleaning -i raw -o clean -c 'python clean.py'")
     _ = stale("record summing -i clean -o summary")
+    scene()
+  })
+}
+
+// Runs a test once merge has read raw/*.csv, which is only raw/jan.csv, and chart its output.
+pub fn in_monthly(scene: fn()) {
+  in_project(() => {
+    remove_file("raw")
+    for name in "merge.py all.csv chart.txt url.txt".words() { write_file(name, "1") }
+    for name in "jan.csv .lock.csv notes.txt old/dec.csv".words() { write_file("raw/{name}", "2") }
+    _ = stale("record merge --in merge.py raw/jan.csv --out all.csv")
+    _ = stale("record chart --in all.csv --out chart.txt")
+    expect stale("record merge --in merge.py --match 'raw/*.csv'") == """
+      Recorded merge.
+        match  raw/*.csv
+        in     merge.py     identical
+        in     raw/jan.csv  identical
+        out    all.csv      identical
+      No change for: chart
+      """
     scene()
   })
 }
@@ -53,6 +73,24 @@ pub fn make_link(target: Path, at: Path) {
   })
 }
 
+// The refusal of a bare word that follows an option's value.
+pub fn stray_message(word: Str) -> Text {
+  advice = "quote a value of several words, or put --in or --out before a file"
+  "{word} follows an option's value: {advice}"
+}
+
+// The names in the rows of `show` that have this heading.
+pub fn shown_files(heading: Str, output: Str = "") -> List<Text> {
+  rows = stale("show {output}").lines().map(row => row.words().map(word => "{word}"))
+  rows.filter(row => row[0] == heading).map(row => row[2])
+}
+
+// Types the plan's first `stale record` just as it's printed.
+pub fn record_as_planned() {
+  arguments = stale("plan").cut_text("\n   then  stale ").1 else panic("a step is listed")
+  _ = stale(arguments.cut('\n').0)
+}
+
 test "a project is started once, before anything is recorded" with scenarios {
   scenarios.run(main, autostart: false, () => {
     expect_refusal(
@@ -62,244 +100,6 @@ test "a project is started once, before anything is recorded" with scenarios {
     expect stale("init") == "Started a project. Its records are kept in .stale.json."
     expect_refusal("init", "this folder is a project already")
   })
-}
-
-test "a step is recorded again by its name alone, and is compared with last time" with scenarios {
-  in_project(() => {
-    expect stale("record cleaning --in raw ./style /here/raw --out x/../clean") == """
-      Recorded cleaning.
-        in   raw
-        in   style
-        out  clean
-      """
-    write_file("raw", "new")
-    expect stale("record cleaning") == """
-      Recorded cleaning.
-        in   raw    changed
-        in   style  identical
-        out  clean  identical
-      """
-    expect stale("record cleaning -i raw -i chart") == """
-      Recorded cleaning.
-        in   raw    identical
-        in   chart  added
-        in   style  no longer listed
-        out  clean  identical
-      """
-  })
-}
-
-test "a record warns of a result that changed for no recorded reason" with scenarios {
-  in_analysis(() => {
-    write_file("chart", "retouched")
-    expect stale("record plotting").contains("\n!  An output changed, but no input or setting did.")
-    write_file("chart", "wider")
-    expect not stale("record plotting -s width=9").contains("!")
-    expect not stale("record plotting").contains("!")
-  })
-}
-
-test "listing the same inputs in another order doesn't explain a changed result" with scenarios {
-  in_analysis(() => {
-    write_file("chart", "retouched")
-    expect stale("record plotting --in style summary").contains("\n!  An output changed")
-  })
-}
-
-test "a record that makes no sense is refused, and changes nothing" with scenarios {
-  in_project(() => {
-    _ = stale("record a -i raw -o clean")
-    expect_refusal("record b -i raw", "say which files b wrote, with --out FILE...")
-    expect_refusal("record b raw -o chart", "put --in or --out before the names of files")
-    expect_refusal("record b -i nothing -o chart", "nothing doesn't exist")
-    expect_refusal(
-      "record b -i . -o chart",
-      "/here: it's a folder. To track its files, give --match a pattern",
-    )
-    expect_refusal("record b -o .", "/here: it's a folder")
-    expect_refusal("record b -i 'ra?' -o chart", "ra? doesn't exist")
-    expect_refusal(
-      "record b -i .stale.json -o chart",
-      ".stale.json changes with every record, so it can't be tracked",
-    )
-    expect_refusal(
-      "record b -o ./clean",
-      "a and b can't both make clean. Rename one's output, or forget one of them",
-    )
-    expect_refusal(
-      "record b -i chart -o chart",
-      "b reads its own output. Have it write to a new file",
-    )
-    expect_refusal(
-      "record b -i clean -o raw",
-      "steps can't depend on each other: a needs b needs a",
-    )
-    for arguments in ["record ' ' -o chart", "record -- -b"] {
-      expect_refusal(arguments, "a step's name can't be blank or start with a dash")
-    }
-  })
-}
-
-test "a record with no step's name is refused, and isn't named after its input" with scenarios {
-  in_project(() => {
-    ran = run_command("record --in raw --out clean")
-    expect ran.exit_code == 2 and ran.stderr.contains("put the step's name before --in and --out")
-    expect stale("show").starts_with("Nothing is recorded yet.")
-  })
-}
-
-// The parts of a record's command line, in the order in which `show` gives them back.
-table Phrase | typed: Str       | shown: Str {
-  step       | "cleaning"       | "cleaning"
-  command    | "--command make" | "run make"
-  inputs     | "--in raw style" | "in 6b86b273ff34 raw in 4b227777d4dd style"
-  setting    | "--setting k=1"  | "set k=1"
-  outputs    | "--out clean"    | "out d4735e3a265e clean"
-}
-
-test "in any order, each word of a record means what it was typed as, or the record is refused" (
-  drawn: [Phrase; 8],
-) with scenarios {
-  phrases = Set.of(drawn).keys()
-  is_named = phrases.first_where(phrase => phrase is :step | :inputs | :outputs) is some(:step)
-  in_project(() => {
-    ran = run_command("record {phrases.map(phrase => phrase.typed).join(" ")}")
-    if is_named and phrases.has(:outputs) {
-      expected = Phrase.all.filter(phrase => phrases.has(phrase)).map(phrase => phrase.shown)
-      expect ran.exit_code == 0 and stale("show").words().list().join(" ") == expected.join(" ")
-    } else {
-      expect ran.exit_code == 2 and stale("show").starts_with("Nothing is recorded yet.")
-    }
-  })
-}
-
-fn stray_message(word: Str) -> Text {
-  advice = "quote a value of several words, or put --in or --out before a file"
-  "{word} follows an option's value: {advice}"
-}
-
-test "the rest of an unquoted command or setting is refused, and isn't taken for files"
-    with scenarios {
-  in_project(() => {
-    write_file("raw.csv", "b\na\n")
-    write_file("clean.csv", "a\nb\n")
-    write_file("clean.py", "print(1)\n")
-    write_file("notes", "to do\n")
-    expect_refusal(
-      "record clean --in raw.csv --out clean.csv --command python clean.py",
-      stray_message("clean.py"),
-    )
-    expect stale("status").starts_with("Nothing is recorded yet.")
-
-    rest = "--in raw.csv --setting year=2026 --in clean.py --out clean.csv"
-    expect stale("record --command 'python clean.py' clean {rest}") == """
-      Recorded clean.
-        in   raw.csv
-        in   clean.py
-        set  year=2026
-        out  clean.csv
-      """
-
-    expect_refusal("record clean -o clean.csv -s title=Sales notes", stray_message("notes"))
-    expect_refusal("record clean --in raw.csv --command=python clean.py", stray_message("clean.py"))
-    expect_refusal("record clean --setting year=2027 region=north", stray_message("region=north"))
-    expect stale("show") == """
-      clean
-         run   python clean.py
-         in    aea8a04c2f29  raw.csv
-         in    cc42155088fc  clean.py
-         set   year=2026
-         out   911169ddaaf1  clean.csv
-      """
-  })
-}
-
-// The ways to type each of a record's options.
-table Option | spellings: [Str; 4] {
-  inputs     | ["--in", "-i", "--in", "-i"]
-  outputs    | ["--out", "-o", "--out", "-o"]
-  setting    | ["--setting k=1", "-s k=1", "--setting=k=1", "-sk=1"]
-  command    | ["--command make", "-c make", "--command=make", "-cmake"]
-  pattern    | ["--match 'styl?'", "--match 'st*'", "'--match=styl?'", "'--match=st*'"]
-  no_match   | ["--no-match", "--no-match", "--no-match", "--no-match"]
-}
-
-type Spelling = Int where 0 <= it < 4
-type WordCount = Int where 0 <= it <= 2
-
-// An option, and the bare words that come straight after it.
-data Clause { option: Option, spelling: Spelling, words: WordCount }
-data BareWord { text: Text, follows: Option? }
-
-// Returns a record's command line and its bare words, which are w0, w1 and so on.
-fn typed_record(leading: WordCount, clauses: [Clause]) -> (Text, List<BareWord>) {
-  var line = "record", bare = List<BareWord>()
-  for at in 0..=clauses.size {
-    clause = clauses.get(at - 1)
-    if clause is some(given) { line += " {given.option.spellings[given.spelling]}" }
-    for _ in 0..(clause?.words else leading) {
-      text = "w{bare.size}"
-      line += " {text}"
-      bare.push(BareWord { text, follows: clause?.option })
-    }
-  }
-
-  (line, bare)
-}
-
-test "a word is a file just if it's in an unbroken list, and any other but the name is refused" (
-  leading: WordCount,
-  drawn: [Clause?; 4],
-  is_every_word_a_file: Bool,
-) with scenarios {
-  clauses = drawn.filter_map(clause => clause)
-  (line, bare) = typed_record(leading, clauses)
-  first = clauses.first_where(clause => clause.words > 0 or clause.option is :inputs | :outputs)
-  is_named = leading > 0 or first?.option is some(:setting | :command | :pattern | :no_match)
-  has_pattern = clauses.any(clause => clause.option is :pattern)
-  in_project(() => {
-    _ = stale("record w0 --in raw --out clean")
-    for word in bare {
-      if is_every_word_a_file or word.is_listed() { write_file(word.text, "") }
-    }
-
-    if clauses.count(clause => clause.option is :command) > 1 {
-      expect_refusal(line, "--command was given twice (see --help)")
-    } else if has_pattern and clauses.any(clause => clause.option is :no_match) {
-      expect_refusal(line, "--match and --no-match can't both be given (see --help)")
-    } else if not is_named {
-      expect_refusal(line, "put the step's name before --in and --out")
-    } else if bare[1..].first_where(word => not word.is_listed()) is some(stray) {
-      expect_refusal(line, match stray.follows {
-        none => "put --in or --out before the names of files"
-        some(:no_match) => "{stray.text} follows --no-match: put --in or --out before a file"
-        some(_) => stray_message(stray.text)
-      })
-    } else {
-      var inputs = listed_after(:inputs, clauses, bare) else ["raw"]
-      if has_pattern { inputs.push("style") }
-      outputs = listed_after(:outputs, clauses, bare) else ["clean"]
-      if outputs.is_empty() {
-        expect_refusal(line, "say which files w0 wrote, with --out FILE...")
-      } else {
-        _ = stale(line)
-        expect shown_files("in") == inputs and shown_files("out") == outputs
-      }
-    }
-  })
-}
-
-fn BareWord.is_listed(self) -> Bool { @follows is some(:inputs | :outputs) }
-
-// Returns none if the option wasn't given.
-fn listed_after(option: Option, clauses: [Clause], bare: [BareWord]) -> List<Text>? {
-  if not clauses.any(clause => clause.option == option) { return none }
-  bare.filter(word => word.follows == option).map(word => word.text)
-}
-
-fn shown_files(heading: Str, output: Str = "") -> List<Text> {
-  rows = stale("show {output}").lines().map(row => row.words().map(word => "{word}"))
-  rows.filter(row => row[0] == heading).map(row => row[2])
 }
 
 fn expect_untrackable(name: Str) {
@@ -403,85 +203,6 @@ test "the plan gives each step's causes, and flags a hand edit before its step" 
          run   Rscript plot.R
          then  stale record plotting
       """
-  })
-}
-
-test "a change spreads one step at a time, and stops where a result is identical" with scenarios {
-  in_analysis(() => {
-    write_file("raw", "new")
-    write_file("clean", "different")
-    expect stale("record cleaning").ends_with("  out  clean  changed\nNow stale: summing")
-    expect stale("plan").contains("""
-      1. summing (stale)
-         why   cleaning last made a different clean
-      """)
-    expect stale("record summing").ends_with("  out  summary  identical\nNo change for: plotting")
-    expect stale("plan") == "Nothing to redo."
-  })
-}
-
-// Runs a test once split has made two parts. merge has read both, peek the first and tail the last.
-fn in_parts(scene: fn()) {
-  in_project(() => {
-    for name in "parts/a parts/b all first last".words() { write_file(name, "1") }
-    _ = stale("record split --in raw --out parts/a parts/b")
-    _ = stale("record merge --in parts/a parts/b --out all")
-    _ = stale("record peek --in parts/a --out first")
-    _ = stale("record tail --in parts/b --out last")
-    write_file("raw", "new")
-    scene()
-  })
-}
-
-const one_part_less = """
-  Recorded split.
-    in   raw      changed
-    out  parts/a  identical
-    out  parts/b  no longer listed
-  """
-
-test "a dropped output that's missing or different makes its readers stale" with scenarios {
-  in_parts(() => {
-    if each(true, false) { remove_file("parts/b") } else { write_file("parts/b", "2") }
-    expect stale("record split --out parts/a")
-      == "{one_part_less}\nNo change for: peek\nNow stale: merge, tail"
-  })
-}
-
-test "a step that read a dropped output through a link is stale too" with scenarios {
-  in_parts(() => {
-    make_link("parts/b", "alias")
-    _ = stale("record tail --in alias")
-    remove_file("parts/b")
-    expect stale("record split --out parts/a").ends_with("\nNow stale: merge, tail")
-  })
-}
-
-test "an output can be dropped once it's a folder, or a loop of links that no step reads"
-    with scenarios {
-  in_parts(() => {
-    remove_file("parts/b")
-    write_file("parts/b/1", "1")
-    expect stale("record split --out parts/a parts/b/1").ends_with("\nNow stale: merge, tail")
-    remove_file("all")
-    make_link("all", "all")
-    _ = stale("record merge --in parts/a --out chart")
-  })
-}
-
-test "a dropped output that can't be read stops the record, but only if a step read it"
-    with scenarios {
-  in_parts(() => {
-    main_host().edit_disk((edit disk) => disk.denied = ["parts/b"])
-    expect_refusal("record split --out parts/a", "/here/parts/b: access is denied")
-    for step in ["merge", "tail"] { _ = stale("forget {step}") }
-    expect stale("record split --out parts/a") == "{one_part_less}\nNo change for: peek"
-  })
-}
-
-test "a dropped output that's still as it was read makes nothing stale" with scenarios {
-  in_parts(() => {
-    expect stale("record split --out parts/a") == "{one_part_less}\nNo change for: merge, peek"
   })
 }
 
@@ -637,12 +358,6 @@ test "a command that's offered to be run has the values that its result is recor
   })
 }
 
-// Types the plan's first `stale record` just as it's printed.
-fn record_as_planned() {
-  arguments = stale("plan").cut_text("\n   then  stale ").1 else panic("a step is listed")
-  _ = stale(arguments.cut('\n').0)
-}
-
 test "the plan's record works for a setting with a dash or a tab" with scenarios {
   (name, value) = each(("-x", "2"), ("separator", "\t"))
   in_project(() => {
@@ -698,25 +413,6 @@ test "a setting is changed for all of its steps or for one, and can be changed b
       "no step called summing was recorded with the setting year",
     )
     expect_refusal("set year", "write a setting as NAME=VALUE, and not as year")
-  })
-}
-
-test "a second --step or --command is refused, and doesn't replace the first" with scenarios {
-  in_analysis(() => {
-    for step in ["cleaning", "plotting"] { _ = stale("record {step} -s year=2025") }
-    expect_refusal(
-      "set year=2026 --step cleaning --step plotting",
-      "--step was given twice (see --help)",
-    )
-    expect_refusal("record cleaning -c one -c two", "--command was given twice (see --help)")
-  })
-}
-
-test "the help says that a setting can be repeated, but not a command" with scenarios {
-  in_project(() => {
-    help = stale("record --help")
-    expect help.contains("a value that the step ran with (can be repeated)\n")
-    expect help.contains("how you ran the step, as a reminder\n")
   })
 }
 
@@ -811,12 +507,6 @@ test "next leaves out a hand edit whose step it doesn't recommend" with scenario
   })
 }
 
-test "the help lists next just after plan" with scenarios {
-  in_project(() => {
-    expect stale("--help").contains("in order, and say why\n  next [FILE...] ")
-  })
-}
-
 test "show says what produced an output" with scenarios {
   in_analysis(() => {
     _ = stale("record cleaning -s year=2025")
@@ -834,40 +524,9 @@ test "show says what produced an output" with scenarios {
   })
 }
 
-test "a forgotten step's outputs become sources" with scenarios {
-  in_analysis(() => {
-    write_file("raw", "new")
-    expect stale("forget cleaning") == "Forgot cleaning. Its files are still there."
-    expect stale("status").ends_with("\n2 current.")
-    write_file("clean", "new")
-    expect stale("plan").contains("why   clean has changed\n")
-    expect_refusal("forget cleaning", "no step is called cleaning")
-  })
-}
-
 test "an empty project says how to begin" with scenarios {
   in_project(() => {
     expect stale(each("status", "plan", "next", "show")).starts_with("Nothing is recorded yet.")
-  })
-}
-
-// Runs a test once merge has read raw/*.csv, which is only raw/jan.csv, and chart its output.
-fn in_monthly(scene: fn()) {
-  in_project(() => {
-    remove_file("raw")
-    for name in "merge.py all.csv chart.txt url.txt".words() { write_file(name, "1") }
-    for name in "jan.csv .lock.csv notes.txt old/dec.csv".words() { write_file("raw/{name}", "2") }
-    _ = stale("record merge --in merge.py raw/jan.csv --out all.csv")
-    _ = stale("record chart --in all.csv --out chart.txt")
-    expect stale("record merge --in merge.py --match 'raw/*.csv'") == """
-      Recorded merge.
-        match  raw/*.csv
-        in     merge.py     identical
-        in     raw/jan.csv  identical
-        out    all.csv      identical
-      No change for: chart
-      """
-    scene()
   })
 }
 
