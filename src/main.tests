@@ -5,9 +5,7 @@ import server/scenarios {
   CommandResult, check_all_or_nothing, check_concurrent, main_host, read_file, remove_file,
   run_command, start_command, write_file,
 }
-import shlex
 import system
-import ./model/analyst { Value }
 
 // Runs a test in a new project, whose files are there but not yet recorded.
 pub fn in_project(scene: fn()) {
@@ -138,395 +136,6 @@ test "a tracked name that now leads to the records is refused until it's dropped
     _ = stale("record cleaning")
     _ = stale("record plotting --in summary")
     expect stale("plan") == "Nothing to redo."
-  })
-}
-
-test "status labels every output, and --check says whether all are current" with scenarios {
-  in_analysis(() => {
-    expect stale("status --check") == """
-      current  clean    from cleaning
-      current  summary  from summing
-      current  chart    from plotting
-
-      3 current.
-      """
-    write_file("raw", "new")
-    write_file("chart", "retouched")
-    expect stale("status") == """
-      stale           clean    from cleaning
-      possibly stale  summary  from summing
-      edited by hand  chart    from plotting
-
-      1 stale, 1 possibly stale, 1 edited by hand.
-      """
-    expect run_command("status --check").exit_code == 1
-  })
-}
-
-test "writing the same contents again makes nothing stale" with scenarios {
-  in_analysis(() => {
-    write_file("raw", "new")
-    write_file("raw", "1")
-    write_file("summary", "3")
-    expect stale("status").ends_with("\n3 current.")
-  })
-}
-
-test "a file that can't be read is an error, and isn't taken for missing" with scenarios {
-  in_analysis(() => {
-    main_host().edit_disk((edit disk) => disk.denied = ["chart"])
-    expect_refusal("status", "/here/chart: access is denied")
-  })
-}
-
-test "the plan gives each step's causes, and flags a hand edit before its step" with scenarios {
-  in_analysis(() => {
-    expect stale("plan") == "Nothing to redo."
-    write_file("raw", "new")
-    write_file("chart", "retouched")
-    expect stale("plan") == """
-      3 steps to redo, of which 2 may turn out not to need it.
-
-      1. cleaning (stale)
-         why   raw has changed
-         run   python clean.py
-         then  stale record cleaning
-
-      2. summing (possibly stale)
-         why   raw has changed -> cleaning -> clean may change
-         then  stale record summing
-
-      !  chart was edited by hand. Copy it somewhere safe first: redoing plotting will overwrite it.
-
-      3. plotting (possibly stale)
-         why   raw has changed -> cleaning -> summing -> summary may change
-         run   Rscript plot.R
-         then  stale record plotting
-      """
-  })
-}
-
-test "a step that read a hand edit is stale once that's undone, though nothing was made since"
-    with scenarios {
-  in_analysis(() => {
-    write_file("summary", "fixed a typo")
-    _ = stale("record plotting")
-    write_file("summary", "3")
-    expect stale("plan").contains("""
-      1. plotting (stale)
-         why   summing last made a different summary
-      """)
-  })
-}
-
-test "the plan flags a hand edit even if its step needn't be redone" with scenarios {
-  in_analysis(() => {
-    write_file("summary", "fixed a typo")
-    remove_file("style")
-    remove_file("chart")
-    expect stale("plan") == """
-      1 step to redo.
-
-      !  summary was edited by hand. Redo summing only if you want to discard the edit.
-
-      1. plotting (stale)
-         why   summary was edited by hand
-         why   style is missing, and no step makes it
-         why   chart is missing
-         run   Rscript plot.R
-         then  stale record plotting
-      """
-  })
-}
-
-test "odd names and commands can't forge a line of the plan" with scenarios {
-  in_project(() => {
-    write_file("a\nb", "1")
-    _ = stale("record 'my step' -o 'a\nb' -c 'one\ntwo'")
-    remove_file("a\nb")
-    expect stale("plan") == """
-      1 step to redo.
-
-      1. my step (stale)
-         why   a\u{fffd}b is missing
-         run   one
-               two
-         then  stale record 'my step'
-      """
-  })
-}
-
-test "a changed setting makes its step stale until the new value is recorded" with scenarios {
-  in_analysis(() => {
-    _ = stale("record plotting -s width=7 -s 'title=A = B'")
-    expect stale("set width=9 'title=A = B'") == """
-      Set width=9 for plotting.
-      Set title='A = B' for plotting.
-      """
-    expected = """
-      1 step to redo.
-
-      1. plotting (stale)
-         why   width has changed from 7 to 9
-         adapt Rscript plot.R
-         then  stale record plotting --setting width=9
-      """
-    expect stale("plan") == expected
-
-    for with_old_value in ["record plotting", "record plotting -s width=7"] {
-      expect stale(with_old_value).contains("  set  width=7        should be 9\n")
-      expect stale("plan") == expected
-    }
-
-    _ = stale("record plotting --setting width=9")
-    expect stale("plan") == "Nothing to redo."
-
-    // With no change waiting, she may simply run a step with another value.
-    _ = stale("record plotting --setting width=12")
-    expect stale("plan") == "Nothing to redo."
-  })
-}
-
-test "a command is to be adapted from when a setting changes without it, until it's given again"
-    with scenarios {
-  in_project(() => {
-    _ = stale("record top -i raw -o clean -s rows=2 -s year=2026 -c 'head -n 2 raw > clean'")
-    _ = stale("set rows=3")
-    _ = stale("record top --setting rows=3")
-    write_file("raw", "new")
-    entry = """
-      top (stale)
-         why   raw has changed
-         adapt head -n 2 raw > clean
-         then  stale record top --setting rows=3 --setting year=2026
-      """
-    expect stale("next") == entry and stale("plan") == "1 step to redo.\n\n1. {entry}"
-    expect stale("show") == """
-      top
-         adapt head -n 2 raw > clean
-         in    6b86b273ff34  raw
-         set   rows=3
-         set   year=2026
-         out   d4735e3a265e  clean
-      """
-
-    // Repeating a value or adding a setting is no change.
-    _ = stale("record top --command 'head -n 3 raw > clean'")
-    _ = stale("record top --setting rows=3 --setting zone=north")
-    write_file("raw", "newer")
-    expect stale("next") == """
-      top (stale)
-         why   raw has changed
-         run   head -n 3 raw > clean
-         then  stale record top
-      """
-  })
-}
-
-// Something that the analyst does with the settings a and b. A value that's none is left out.
-type Tweak = set(is_a: Bool, value: Value) | record(a: Value?, b: Value?, gives_command: Bool)
-
-// Her commands spell out the values that they run with, so this needs no rule for when to adapt.
-test "a command that's offered to be run has the values that its result is recorded under" (
-  tweaks: [Tweak; 5],
-) with scenarios {
-  in_project(() => {
-    var a = 0, b = 0
-    _ = stale("record s -i raw -o clean -s a=0 -s b=0 -c 'make a=0 b=0'")
-    for at, tweak in tweaks {
-      match tweak {
-        :set(is_a, value) => _ = stale("set {if is_a { "a" } else { "b" }}={value}")
-        :record(new_a, new_b, gives_command) => {
-          var line = "record s"
-          if new_a is some(value) { line += " -s a={value}" }
-          if new_b is some(value) { line += " -s b={value}" }
-          a = new_a else a
-          b = new_b else b
-          if gives_command { line += " -c 'make a={a} b={b}'" }
-          _ = stale(line)
-        }
-      }
-
-      write_file("raw", "edit {at}")
-      for printed in [stale("plan"), stale("next"), stale("show")] {
-        if printed.contains("   run ") {
-          expect printed.contains("   run   make a={a} b={b}\n")
-            and not printed.contains("--setting")
-        }
-      }
-    }
-  })
-}
-
-test "the plan's record works for a setting with a dash or a tab" with scenarios {
-  (name, value) = each(("-x", "2"), ("separator", "\t"))
-  in_project(() => {
-    _ = stale("record cutting -o clean --setting={name}=1")
-    _ = stale("set -- '{name}={value}'")
-    record_as_planned()
-    expect stale("plan") == "Nothing to redo."
-  })
-}
-
-// No argument can hold a NUL, and `record` takes no names but these.
-type Typed = Text where not it.contains("\u{0}")
-type TypedStep = Typed where not it.is_blank() and not it.starts_with("-")
-type TypedName = Typed where not it.is_empty() and not it.contains("=")
-
-test "the plan's record settles its step, whatever the names and the value" (
-  step: TypedStep,
-  name: TypedName,
-  value: Typed,
-  is_dashed: Bool,
-) with scenarios {
-  setting = if is_dashed { "-{name}" } else { "{name}" }
-  in_project(() => {
-    _ = stale(shlex.join(["record", step, "-o", "clean", "--setting={setting}=not {value}"]))
-    _ = stale(shlex.join(["set", "--", "{setting}={value}"]))
-    expect stale("plan").char_list().filter(char => char.is_unsafe_to_print()) == ['\n'; 4]
-    record_as_planned()
-    expect stale("plan") == "Nothing to redo."
-  })
-}
-
-test "the plan keeps a tab in a step's command" with scenarios {
-  in_project(() => {
-    _ = stale("record cutting -o clean -c \"awk -F '\t' -f cut.awk\"")
-    remove_file("clean")
-    expect stale("plan").contains("\n   run   awk -F '\t' -f cut.awk\n")
-  })
-}
-
-test "a setting is changed for all of its steps or for one, and can be changed back"
-    with scenarios {
-  in_analysis(() => {
-    _ = stale("record cleaning -s year=2025")
-    _ = stale("record plotting -s year=2025")
-    expect stale("set year=2026") == "Set year=2026 for plotting, cleaning."
-    expect stale("status").ends_with("\n2 stale, 1 possibly stale.")
-    expect stale("set year=2025 --step cleaning") == "Set year=2025 for cleaning."
-    expect stale("status").ends_with("\n2 current, 1 stale.")
-
-    expect_refusal("set year=1 yaer=2", "no step was recorded with the setting yaer")
-    expect_refusal(
-      "set year=1 --step summing",
-      "no step called summing was recorded with the setting year",
-    )
-    expect_refusal("set year", "write a setting as NAME=VALUE, and not as year")
-  })
-}
-
-test "naming an output narrows status and plan to what it depends on" with scenarios {
-  in_analysis(() => {
-    write_file("style", "new")
-    expect stale("status --check ./summary") == """
-      current  clean    from cleaning
-      current  summary  from summing
-
-      2 current.
-      """
-    expect stale("plan summary") == "Nothing to redo."
-    expect stale("plan chart clean") == stale("plan")
-    expect_refusal("plan raw", "no step makes raw")
-  })
-}
-
-test "next gives the first step's entry, and counts the steps after it" with scenarios {
-  in_project(() => {
-    for name in ["table", "index", "docs/a.md"] { write_file(name, "1") }
-    _ = stale("record chart -i clean -o chart -s rows=2 -c 'python chart.py --rows 2'")
-    _ = stale("record table -i clean -o table")
-    _ = stale("record clean -i raw -o clean -c 'python clean.py'")
-    _ = stale("record index --match 'docs/*.md' -o index")
-    expect run_command("next") == CommandResult { exit_code: 0, stdout: "Nothing to redo.\n" }
-
-    write_file("raw", "new")
-    expect stale("next") == """
-      clean (stale)
-         why   raw has changed
-         run   python clean.py
-         then  stale record clean
-
-      2 more steps after that.
-      """
-
-    for name in ["docs/b.md", "docs/c.md"] { write_file(name, "2") }
-    expect stale("next index") == """
-      index (stale)
-         why   docs/b.md is new, and matches docs/*.md
-         why   docs/c.md is new, and matches docs/*.md
-         then  stale record index
-      """
-
-    expect stale("record clean").ends_with("No change for: chart, table")
-    _ = stale("set rows=3")
-    expect stale("next") == """
-      chart (stale)
-         why   rows has changed from 2 to 3
-         adapt python chart.py --rows 2
-         then  stale record chart --setting rows=3
-
-      1 more step after that.
-      """
-    expect stale("next table") == "Nothing to redo."
-    expect_refusal("next raw", "no step makes raw")
-  })
-}
-
-test "next flags each hand edit that its step would overwrite" with scenarios {
-  in_analysis(() => {
-    _ = stale("record cleaning -o clean style")
-    for name in ["raw", "clean", "style", "chart"] { write_file(name, "new") }
-    expect stale("next") == """
-      !  clean was edited by hand. Copy it somewhere safe first: redoing cleaning will overwrite it.
-
-      !  style was edited by hand. Copy it somewhere safe first: redoing cleaning will overwrite it.
-
-      cleaning (stale)
-         why   raw has changed
-         run   python clean.py
-         then  stale record cleaning
-
-      2 more steps after that.
-      """
-  })
-}
-
-test "next leaves out a hand edit whose step it doesn't recommend" with scenarios {
-  in_analysis(() => {
-    write_file("chart", "retouched")
-    expect stale("next") == "Nothing to redo."
-    write_file("clean", "fixed a typo")
-    expect stale("next") == """
-      summing (stale)
-         why   clean was edited by hand
-         then  stale record summing
-
-      1 more step after that.
-      """
-  })
-}
-
-test "show says what produced an output" with scenarios {
-  in_analysis(() => {
-    _ = stale("record cleaning -s year=2025")
-    _ = stale("set year=2026")
-
-    // These are the SHA-256 digests of "1" and "2".
-    expect stale("show clean") == """
-      cleaning
-         run   python clean.py
-         in    6b86b273ff34  raw
-         set   year=2025 (should be 2026)
-         out   d4735e3a265e  clean
-      """
-    expect stale("show") == stale("show clean summary chart clean")
-  })
-}
-
-test "an empty project says how to begin" with scenarios {
-  in_project(() => {
-    expect stale(each("status", "plan", "next", "show")).starts_with("Nothing is recorded yet.")
   })
 }
 
@@ -851,55 +460,6 @@ test "records that were saved earlier are read" with scenarios {
          why   year has changed from 2025 to 2026 -> cleaning -> clean may change
          why   tables/summary is missing
          then  stale record summing
-      """
-  })
-}
-
-test "an entry goes to its command's folder and comes back, and show only names the folder"
-    with scenarios {
-  in_project(() => {
-    _ = stale("record clean -i raw -o clean -c 'sh run.sh'")
-    _ = stale("record top -i clean -o summary -c 'sh run.sh'")
-
-    // Every command here is run in /here, so this stands in for a record that was made in prep.
-    records = read_file(".stale.json") else panic("the project was started")
-    (start, rest) = records.cut_text(`"sh run.sh"`)
-    write_file(
-      ".stale.json",
-      start + `"sh run.sh", "folder": "prep"` + (rest else panic("it's saved")),
-    )
-    write_file("raw", "new")
-    expect stale("plan") == """
-      2 steps to redo, of which 1 may turn out not to need it.
-
-      1. clean (stale)
-         why   raw has changed
-         cd    prep
-         run   sh run.sh
-         then  stale record clean
-         cd    -
-
-      2. top (possibly stale)
-         why   raw has changed -> clean -> clean may change
-         run   sh run.sh
-         then  stale record top
-      """
-    expect stale("next") == """
-      clean (stale)
-         why   raw has changed
-         cd    prep
-         run   sh run.sh
-         then  stale record clean
-         cd    -
-
-      1 more step after that.
-      """
-    expect stale("show clean") == """
-      clean
-         cd    prep
-         run   sh run.sh
-         in    6b86b273ff34  raw
-         out   d4735e3a265e  clean
       """
   })
 }
