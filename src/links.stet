@@ -41,6 +41,26 @@ fn followed(absolute: Str, edit links_left: Int) -> Text {
   }
 }
 
+// Whether `start` is the file or link that `stop` names, or comes to it as its links are followed
+// one by one. If latest is a link to raw, latest leads by way of raw, but not raw by way of latest.
+fn leads_by_way_of(start: Str, stop: Str) -> Bool {
+  goal = resolved_up_to_last_name(stop)
+  var at = resolved_up_to_last_name(start)
+  for _ in 0..max_links {
+    if at == goal or not is_link(at) { break }
+    at = resolved_up_to_last_name(target_of(at))
+  }
+
+  at == goal
+}
+
+// Follows the links to a path's folder. If its last name is a link, this says where that link is.
+fn resolved_up_to_last_name(absolute: Str) -> Text {
+  if not is_link(absolute) { return resolved(absolute) }
+  name = absolute.cut_last('/').1 else panic("the path is absolute")
+  join(resolved(parent(absolute)), name)
+}
+
 // Follows one link, and gives an absolute path.
 fn target_of(link: Str) -> Text {
   target = system.decode_file_name(file_details.link_target(path(link)))

@@ -56,26 +56,18 @@ pub fn Search.matches(edit self, patterns: [Pattern], outputs: [Text]) -> List<M
 // A path as a pattern reached it, and with its links followed.
 data Place { spelled: Text, real: Text }
 
-// The output leads to the same file as this place, but it may be a link to a source. Returns
-// whether the place is the output itself or a link to it, or was found only because the output is
-// deleted.
+// Given one of the step's outputs that leads to the same file as this place, returns whether the
+// place is that output or a link to it, and so no match. Otherwise the output is a link to a
+// source. That source has to match, or the step could stay current after it had changed.
 fn Place.is_output(self, output: Str) -> Bool {
-  if output == @real or io.stat(path(@real)) is none { return true }
-  goal = location(output)
-  var at = location(@spelled)
-  for _ in 0..max_links {
-    if at == goal or not is_link(at) { break }
-    at = location(target_of(at))
-  }
+  // Most outputs have no link in their names. Such an output is the file itself.
+  if output == @real { return true }
 
-  at == goal
-}
+  // A missing file is no source. The search found it only because it stands for a deleted output.
+  if io.stat(path(@real)) is none { return true }
 
-// Follows the links in a path, except for its last name.
-fn location(absolute: Str) -> Text {
-  if not is_link(absolute) { return resolved(absolute) }
-  name = absolute.cut_last('/').1 else panic("the path is absolute")
-  join(resolved(parent(absolute)), name)
+  // Here the two can be told apart only by the way that the place takes to the file.
+  leads_by_way_of(@spelled, output)
 }
 
 fn Search.files(edit self, pattern: Pattern) -> List<Place> {
