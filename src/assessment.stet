@@ -1,6 +1,7 @@
 // Compares the records with the files as they are now, and labels every output.
 import ./pipeline { Pipeline }
-import ./steps { File, Snapshot, Step, has_read }
+import ./present { Snapshot, has_read }
+import ./steps { File, Step }
 
 pub table Label  | words: Str {
   current        | "current"

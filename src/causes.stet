@@ -2,7 +2,8 @@
 import ./assessment { Assessment }
 import ./patterns { Match }
 import ./pipeline { reads_from }
-import ./steps { File, Matches, Setting, Step, has_read }
+import ./present { Matches, has_read }
+import ./steps { File, Setting, Step }
 
 // A difference between a step's record and the present.
 pub type Change =

@@ -5,11 +5,10 @@ import ./arguments { Recording }
 import ./assessment { Assessment }
 import ./patterns { Match, Pattern, by_file }
 import ./pipeline { Pipeline, is_part_of }
+import ./present { Matches }
 import ./project { Project, Refusal, Search, create_here, records_name }
 import ./report
-import ./steps {
-  Command, File, Matches, Setting, Step, file_names, is_same_run, keeps_track_of_command,
-}
+import ./steps { Command, File, Setting, Step, file_names, is_same_run, keeps_track_of_command }
 
 pub fn init() -> Text {
   create_here()

@@ -1,6 +1,7 @@
 // The recorded steps, in an order in which they can be run.
 import graph
-import ./steps { File, Links, Matches, Step, needs }
+import ./present { Links, Matches, needs }
+import ./steps { File, Step }
 
 // Where a generated file comes from: its step's position, and what that step recorded of it.
 pub data Origin { step: Size, output: File }
@@ -119,8 +120,10 @@ fn in_dependency_order(steps: [Step], links: Links, matches: Matches) -> List<St
   }
 
   edges = dependencies(steps, links, matches)
-  needs = graph.Graph.from_edges(steps.size, edges) else panic("there are over a billion inputs")
-  order = needs.reverse_toposort() catch cycle {
+  dependency_graph =
+    graph.Graph.from_edges(steps.size, edges) else panic("there are over a billion inputs")
+
+  order = dependency_graph.reverse_toposort() catch cycle {
     fail Tangle.cycle(cycle.nodes.map(at => steps[at].name))
   }
 

@@ -10,7 +10,8 @@ import json { Json }
 import sha256
 import system
 import ./patterns { Match, Pattern, any_folders, fitting, has_wildcard }
-import ./steps { Fingerprint, Links, Snapshot, Step, Ways }
+import ./present { Links, Snapshot, Ways }
+import ./steps { Fingerprint, Step }
 
 pub const records_name = ".stale.json"
 

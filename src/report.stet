@@ -7,7 +7,8 @@ import ./assessment { Assessment, Label, Labeled, Verdict }
 import ./causes { Cause, Change, explain }
 import ./pipeline { Reader }
 import ./plan { advise, next_step }
-import ./steps { Command, File, Setting, Step, Ways }
+import ./present { Ways }
+import ./steps { Command, File, Setting, Step }
 
 // Says what was recorded, and how it compares with the step's last record.
 pub fn recorded(before: Step?, step: Step) -> Text {

@@ -3,7 +3,8 @@ import ./model/analyst { World, input_name, pattern_text }
 import ./assessment { Assessment }
 import ./patterns { Match, Pattern }
 import ./pipeline { Pipeline }
-import ./steps { File, Links, Matches, Setting, Snapshot, Step }
+import ./present { Links, Matches, Snapshot }
+import ./steps { File, Setting, Step }
 
 // Every file is recorded with the fingerprint "old".
 pub fn step(name: Str, inputs: Str, outputs: Str) -> Step {
