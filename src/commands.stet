@@ -7,6 +7,7 @@ import ./patterns { Match, Pattern, by_file }
 import ./pipeline { Pipeline, is_part_of }
 import ./present { Matches }
 import ./project { Project, Refusal, Search, create_here, records_name }
+import ./readers { affected_by_record }
 import ./report
 import ./steps { Command, File, Setting, Step, file_names, is_same_run, keeps_track_of_command }
 
@@ -46,27 +47,11 @@ pub fn record(name: Str, recording: Recording) -> Text {
     step = observe(project, steps, before else Step { name, outputs: [] }, recording)
     if at is some(known) { steps[known] = step } else { steps.push(step) }
     pipeline = arrange(project, steps)  // This refuses a record that would tangle the steps.
-    lost = if before is some(last) { lost_inputs(project, pipeline, last, step) } else { Set() }
-    printed = report.recorded(before, step) + report.readers(pipeline.readers_of(name, lost))
+    affected = affected_by_record(project, pipeline, before, step)
+    printed = report.recorded(before, step) + report.effects(affected)
   })
 
   printed
-}
-
-// What steps have read of the outputs that a record drops, where that's now missing or different.
-fn lost_inputs(project: Project, pipeline: Pipeline, last: Step, step: Step) -> Set<File> {
-  kept = Set.of(step.outputs.map(output => output.name))
-  dropped = last.outputs.filter(output => not kept.has(output.name))
-  if dropped.is_empty() { return Set() }
-  real_names = Set.of(dropped.filter_map(output => project.real_name(output.name)))
-  inputs = pipeline.steps.flat_map(reader => {
-    reader.inputs.filter(input => real_names.has(pipeline.links.resolve(input.name)))
-  })
-
-  // A dropped output may have given way to a folder, which counts as missing here.
-  names = Set.of(inputs.map(input => input.name)).keys().filter(name => project.has_file(name))
-  now = project.snapshot(names)
-  Set.of(inputs.filter(input => now.get(input.name) != input.fingerprint))
 }
 
 // Nothing changes but wanted values, each in a step that was chosen and to a value that was typed.

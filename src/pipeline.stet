@@ -274,29 +274,3 @@ fn Pipeline.needed_for(self, goals: [Int]) -> List<Step> {
 
   needed.reversed()
 }
-
-// A step that reads another's outputs, and whether it read just what that step last made.
-pub data Reader { step: Text, read_the_same: Bool }
-
-// `lost` are the inputs that the maker has just stopped listing, and that aren't as they were read.
-pub fn Pipeline.readers_of(self, maker: Str, lost: Set<File>) -> List<Reader> {
-  @steps.filter_map(step => {
-    if step.inputs.any(input => lost.has(input))
-        or @matches.new_to(step).any(found => @made_by(maker, found.file) is not none) {
-      return Reader { step: step.name, read_the_same: false }
-    }
-
-    same = step.inputs.filter_map(input => {
-      (try @made_by(maker, input.name)).fingerprint == input.fingerprint
-    })
-
-    if same.is_empty() { return none }
-    Reader { step: step.name, read_the_same: not same.has(false) }
-  })
-}
-
-// Returns what the step recorded of this file, if it makes it.
-fn Pipeline.made_by(self, maker: Str, file: Str) -> read File? {
-  origin = try @origin_of(file)
-  if @steps[origin.step].name == maker { origin.output } else { none }
-}

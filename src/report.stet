@@ -5,9 +5,9 @@ import system
 import unicode
 import ./assessment { Assessment, Label, Labeled, Verdict }
 import ./causes { Cause, Change, explain }
-import ./pipeline { Reader }
 import ./plan { advise, next_step }
 import ./present { Ways }
+import ./readers { Affected, Effect }
 import ./steps { Command, File, Setting, Step }
 
 // Says what was recorded, and how it compares with the step's last record.
@@ -36,13 +36,14 @@ fn has_unexplained_change(last: Step, step: Step) -> Bool {
 }
 
 // Says what a step's new results mean for the steps that read them.
-pub fn readers(all_readers: [Reader]) -> Text {
-  same = all_readers.filter(reader => reader.read_the_same).map(reader => reader.step)
-  different = all_readers.filter(reader => not reader.read_the_same).map(reader => reader.step)
-  var printed = ""
-  if not same.is_empty() { printed += line("No change for: {same.join(", ")}") }
-  if not different.is_empty() { printed += line("Now stale: {different.join(", ")}") }
-  printed
+pub fn effects(affected: [Affected]) -> Text {
+  effect_line("No change for", :no_change, affected)
+    + effect_line("Now stale", :now_stale, affected)
+}
+
+fn effect_line(heading: Str, effect: Effect, affected: [Affected]) -> Text {
+  steps = affected.filter(each => each.effect == effect).map(each => each.step)
+  if steps.is_empty() { "" } else { line("{heading}: {steps.join(", ")}") }
 }
 
 fn file_rows(role: Str, before: List<File>?, files: [File]) -> List<List<Text>> {
