@@ -1,15 +1,15 @@
 // What each command does. Each returns the text to print.
 import cli
-import io
 import ./arguments { Recording }
 import ./assessment { Assessment }
-import ./patterns { Match, Pattern, by_file }
+import ./observation { observe }
+import ./patterns { by_file }
 import ./pipeline { Pipeline, is_part_of }
 import ./present { Matches }
 import ./project { Project, Refusal, Search, create_here, records_name }
 import ./readers { affected_by_record }
 import ./report
-import ./steps { Command, File, Setting, Step, file_names, is_same_run, keeps_track_of_command }
+import ./steps { Setting, Step, file_names, is_same_run, keeps_track_of_command }
 
 pub fn init() -> Text {
   create_here()
@@ -46,7 +46,11 @@ pub fn record(name: Str, recording: Recording) -> Text {
     before = if at is some(known) { some(copy steps[known]) } else { none }
     step = observe(project, steps, before else Step { name, outputs: [] }, recording)
     if at is some(known) { steps[known] = step } else { steps.push(step) }
-    pipeline = arrange(project, steps)  // This refuses a record that would tangle the steps.
+
+    // `observe` searched only for this step's patterns, since it needed their matches as inputs.
+    // This searches for every step's, with the new record in place, since its outputs may be their
+    // matches. It refuses a record that would tangle the steps.
+    pipeline = arrange(project, steps)
     affected = affected_by_record(project, pipeline, before, step)
     printed = report.recorded(before, step) + report.effects(affected)
   })
@@ -156,6 +160,7 @@ pub fn forget(name: Str) -> Text {
   report.forgotten(name)
 }
 
+// Finds every step's matches and where its files' links lead, and puts the steps in order.
 fn arrange(project: Project, steps: [Step]) -> Pipeline {
   claim if succeeds {
     last matches_now returned found and identical(result.matches, found)
@@ -219,87 +224,4 @@ fn makers(project: Project, pipeline: Pipeline, files: [cli.File]) -> List<Int> 
   }
 
   found.keys()
-}
-
-// Returns a step's new record. Whatever the command line leaves out is as it was last time.
-fn observe(project: Project, steps: [Step], last: Step, recording: Recording) -> Step {
-  claim if succeeds { result.name == last.name }
-  claim if succeeds and recording.command() is none { keeps_track_of_command(last, result) }
-
-  lists = recording.file_lists()
-  typed_patterns = recording.patterns()
-  patterns = chosen_patterns(project, typed_patterns, last.patterns)
-  listed = chosen_names(project, lists.inputs, last.listed_inputs())
-  outputs = chosen_names(project, lists.outputs, last.outputs)
-  if outputs.is_empty() {
-    fail Refusal { message: "say which files {last.name} wrote, with --out FILE..." }
-  }
-
-  var matches = List<Match>()
-  if not patterns.is_empty() {
-    // An output that this step no longer lists won't be made again.
-    var search = Search(project, steps.filter(other => other.name != last.name))
-    matches = search.matches(patterns, outputs)
-  }
-
-  if typed_patterns is not none { refuse_unmatched(patterns, matches) }
-  already = Set.of(listed)
-  matched = by_file(matches).map(found => found.file).filter(name => not already.has(name))
-
-  var step = Step {
-    ..last,
-    patterns,
-    inputs: fingerprinted_inputs(project, listed + matched),
-    matched: matched.size,
-    outputs: fingerprinted(project, outputs),
-  }
-
-  for name, value in Map.of_pairs(recording.settings()) { step.use_setting(name, value) }
-
-  // This comes after the settings, since a command that's given with them has their values.
-  if recording.command() is some(line) {
-    step.command = Command { line, folder: project.working_folder() }
-  }
-
-  step
-}
-
-fn chosen_names(project: Project, typed: List<Text>?, last: [File]) -> List<Text> {
-  paths = typed else return last.map(file => file.name)
-  Set.of(paths.map(path => project.name_of(path))).keys()
-}
-
-fn chosen_patterns(project: Project, typed: List<Text>?, last: [Pattern]) -> List<Pattern> {
-  texts = typed else return last
-  Set.of(texts.map(text => project.pattern_of(text))).keys()
-}
-
-fn refuse_unmatched(patterns: [Pattern], matches: [Match]) {
-  fruitful = Set.of(matches.map(found => found.pattern))
-  pattern = patterns.first_where(each => not fruitful.has(each)) else return
-  fail Refusal { message: "{pattern.text()} matches nothing" }
-}
-
-fn fingerprinted_inputs(project: Project, names: [Text]) -> List<File> {
-  fingerprinted(project, names) catch io.Error(error) {
-    if error.reason is not :is_folder { fail error }
-    fail Refusal { message: "{error.unquoted()}. To track its files, give --match a pattern" }
-  }
-}
-
-fn fingerprinted(project: Project, names: [Text]) -> List<File> {
-  refuse_records(project, names)
-  snapshot = project.snapshot(names)
-  names.map(name => {
-    fingerprint = snapshot.get(name) else fail Refusal { message: "{name} doesn't exist" }
-    File { name, fingerprint }
-  })
-}
-
-// A name may be a link to the records, and the records' own name may be a link too.
-fn refuse_records(project: Project, names: [Text]) {
-  links = project.links(names + [records_name])
-  name = names.first_where(each => links.resolve(each) == links.resolve(records_name)) else return
-  subject = if name == records_name { name } else { "{name} is {records_name}, which" }
-  fail Refusal { message: "{subject} changes with every record, so it can't be tracked" }
 }

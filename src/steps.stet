@@ -33,6 +33,18 @@ pub data Step {
   outputs: List<File>,
 } where matched <= inputs.size
 
+// The step with other patterns and files. Both kinds of input are saved in one list, so use this to
+// join them, and `listed_inputs` to tell them apart.
+pub fn Step.with_files(
+  self,
+  take patterns: List<Pattern>,
+  take listed: List<File>,
+  take matched: List<File>,
+  take outputs: List<File>,
+) -> Step {
+  Step { ..self, patterns, matched: matched.size, inputs: listed + matched, outputs }
+}
+
 // The inputs that were given with --in.
 pub fn Step.listed_inputs(self) -> [File] { @inputs[..@inputs.size - @matched] }
 
