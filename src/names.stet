@@ -30,15 +30,15 @@ pub fn Project.working_folder(self) -> Text {
 
 // Finds the way from the working folder to each folder that these steps' commands belong in.
 pub fn Project.ways(self, steps: [Step]) -> Ways {
-  var ways = Map<Text, Text>()
-  for folder in Set.of(steps.filter_map(step => step.command?.folder)) {
-    at = @absolute_folder(folder)
-    if @real_name(at) != @from_top(@here) {
-      ways[folder] = if @here == @top { folder } else { at }
-    }
-  }
+  folders = Set.of(steps.filter_map(step => step.command?.folder)).keys()
+  Ways { by_folder: Map.of(folders, folder => (folder, @way_to(folder))) }
+}
 
-  ways
+// A folder's name is a path from the project's top, so anywhere else `cd` needs the absolute one.
+fn Project.way_to(self, folder: Str) -> Way {
+  at = @absolute_folder(folder)
+  if @real_name(at) == @from_top(@here) { return :stay }
+  if @here == @top { :cd(folder) } else { :cd(at) }
 }
 
 fn Project.holds(self, absolute: Str) -> Bool { absolute.starts_with(join(@top, "")) }

@@ -8,9 +8,17 @@ pub data Links { targets: Map<Text, Text> = Map() }
 // Two names are of the same file if they resolve to the same text.
 pub fn Links.resolve(self, name: Str) -> Str { @targets.get(name) else name }
 
-// The path to give `cd` in the working folder, by a command's folder. A command that belongs in the
-// working folder has no entry.
-pub type Ways = Map<Text, Text>
+// How to get from the working folder to another.
+pub type Way = stay | cd(path: Text)
+
+// The way to each folder that a step's command was recorded in.
+pub data Ways { by_folder: Map<Text, Way> = Map() }
+
+// A step that has no command can be redone from anywhere.
+pub fn Ways.to_command(self, step: Step) -> Way {
+  command = step.command else return :stay
+  @by_folder.get(command.folder) else panic("the way to every command's folder was found")
+}
 
 // What the steps' patterns match now, by step name. A step's list is sorted, with each file once.
 pub data Matches { by_step: Map<Text, List<Match>> = Map() }

@@ -10,7 +10,7 @@ import json { Json }
 import sha256
 import system
 import ./patterns { Match, Pattern, any_folders, fitting, has_wildcard }
-import ./present { Links, Snapshot, Ways }
+import ./present { Links, Snapshot, Way, Ways }
 import ./steps { Fingerprint, Step }
 
 pub const records_name = ".stale.json"

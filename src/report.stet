@@ -6,9 +6,9 @@ import unicode
 import ./assessment { Assessment, Label, Labeled, Verdict }
 import ./causes { Cause, Change, explain }
 import ./plan { advise, next_step }
-import ./present { Ways }
+import ./present { Way, Ways }
 import ./readers { Affected, Effect }
-import ./steps { Command, File, Setting, Step }
+import ./steps { File, Setting, Step }
 
 // Says what was recorded, and how it compares with the step's last record.
 pub fn recorded(before: Step?, step: Step) -> Text {
@@ -83,11 +83,8 @@ pub fn records(steps: [Step]) -> Text {
 
 fn record_entry(step: Step) -> Text {
   var entry = line(step.name)
-  if step.command is some(command) {
-    if not command.folder.is_empty() { entry += cd_detail(command.folder) }
-    entry += command_detail(if command.has_old_values { "adapt" } else { "run" }, command)
-  }
-
+  if step.command?.folder is some(folder) and not folder.is_empty() { entry += cd_detail(folder) }
+  entry += command_detail(step, :as_recorded)
   for pattern in step.patterns { entry += detail("match", pattern.text()) }
   for input in step.inputs { entry += detail("in", fingerprinted(input)) }
   for setting in step.settings {
@@ -178,20 +175,40 @@ fn redo_entry(step: Step, verdict: Verdict, causes: [Cause], ways: Ways) -> Text
   label = if verdict.must_redo() { Label.stale } else { Label.possibly_stale }
   var entry = line("{step.name} ({label.words})")
   for cause in causes { entry += detail("why", cause_text(cause)) }
+  entry + in_folder(ways.to_command(step), instructions(step))
+}
 
-  way = if step.command is some(command) { ways.get(command.folder) } else { none }
-  if way is some(folder) { entry += cd_detail(folder) }
-
-  // The recorded command may spell out other values for these.
-  to_adapt = step.settings.filter(setting => setting.has_changed() or step.has_old_command())
-  if step.command is some(command) {
-    entry += command_detail(if to_adapt.is_empty() { "run" } else { "adapt" }, command)
+// Puts rows between a `cd` to their folder and one that comes back.
+fn in_folder(way: Way, rows: Str) -> Text {
+  match way {
+    :stay => rows
+    :cd(path) => cd_detail(path) + rows + detail("cd", "-")
   }
+}
 
-  options = to_adapt.map(setting => " {setting_option(setting)}")
-  entry += detail("then", "stale record {quoted(step.name)}{options.join("")}")
-  if way is not none { entry += detail("cd", "-") }
-  entry
+// The rows that say what to run, and then what to record.
+fn instructions(step: Step) -> Text {
+  options = settings_to_give(step).map(setting => " {setting_option(setting)}")
+  command_detail(step, :to_redo)
+    + detail("then", "stale record {quoted(step.name)}{options.join("")}")
+}
+
+// The settings for which the step's command may not spell out the value that's wanted.
+fn settings_to_give(step: Step) -> List<Setting> {
+  step.settings.filter(setting => setting.has_changed() or step.has_old_command())
+}
+
+// `show` prints a command to say how the outputs were made, and a plan to have them made again.
+type Purpose = as_recorded | to_redo
+
+// The two differ on purpose for a value that's only wanted. The command still fits the recorded
+// outputs then, though it won't do for the next run. Once a record has changed a value without the
+// command, it fits neither.
+fn needs_adapting(step: Step, purpose: Purpose) -> Bool {
+  match purpose {
+    :as_recorded => step.has_old_command()
+    :to_redo => not settings_to_give(step).is_empty()
+  }
 }
 
 // A name that starts with a dash would be taken for an option, unless it's joined on.
@@ -231,7 +248,10 @@ fn cd_detail(folder: Str) -> Text {
   detail("cd", quoted(if folder.starts_with("-") { "./{folder}" } else { "{folder}" }))
 }
 
-fn command_detail(heading: Str, command: Command) -> Text {
+// A step that has no command has no such row.
+fn command_detail(step: Step, purpose: Purpose) -> Text {
+  command = step.command else return ""
+  heading = if needs_adapting(step, purpose) { "adapt" } else { "run" }
   var printed = ""
   for at, part in command.line.lines() {
     // A tab may be part of what the command means, and does no harm to a terminal.

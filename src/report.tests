@@ -10,7 +10,7 @@ test "each listed step has a cause, and each cause and chain is true" (
   var world = World.new(reads)
   for event in events {
     _ = world.apply(event)
-    expect_true_causes(world, plan(assess(world), Map()))
+    expect_true_causes(world, plan(assess(world), Ways {}))
   }
 }
 
