@@ -1,9 +1,9 @@
 import ./model/analyst { Event, Reads, World, number }
-import ./samples { analysis, assess, snapshot }
+import ./samples { analysis, assess_steps, assess_world }
 
 // Lists the outputs that aren't current.
 fn labels(steps: [Step], changed: Str = "", missing: Str = "") -> Text {
-  assessment = Assessment.of(Pipeline.of(steps), snapshot(steps, changed, missing))
+  assessment = assess_steps(steps, changed, missing)
   found = assessment.outputs().filter(output => output.label != :current)
   found.map(output => "{output.file}={output.label.name}").join(" ")
 }
@@ -60,7 +60,7 @@ test "the labels agree with the model's" (reads: Reads, events: List<Event>) {
   var world = World.new(reads)
   for event in events {
     _ = world.apply(event)
-    assessment = assess(world)
+    assessment = assess_world(world)
     for output in assessment.outputs() {
       expect output.label.words == world.label(number(output.file))
     }

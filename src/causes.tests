@@ -1,9 +1,8 @@
-import ./pipeline { Pipeline }
-import ./samples { analysis, snapshot, step }
+import ./samples { analysis, assess_steps, step }
 import ./steps { Step }
 
 fn causes(steps: [Step], changed: Str = "", missing: Str = "") -> List<List<Cause>> {
-  explain(Assessment.of(Pipeline.of(steps), snapshot(steps, changed, missing)))
+  explain(assess_steps(steps, changed, missing))
 }
 
 test "a doubt is traced back to the change that began it" {

@@ -40,7 +40,7 @@ table Letter | char: Char {
   wide       | '€'
 }
 
-// The ticket's rule for wildcards, by trying every way.
+// A slow model that tries every way: * stands for any run of characters, and ? for just one.
 fn fits_slowly(part: [Letter], name: [Letter]) -> Bool {
   first = part.first() else return name.is_empty()
   if first is :star and fits_slowly(part[1..], name) { return true }

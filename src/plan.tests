@@ -1,10 +1,9 @@
-import ./pipeline { Pipeline }
-import ./samples { analysis, snapshot, step }
+import ./samples { analysis, assess_steps, step }
 import ./steps { Step }
 
 // A flagged file is written as !file.
 fn plan(steps: [Step], changed: Str = "", missing: Str = "") -> Text {
-  assessment = Assessment.of(Pipeline.of(steps), snapshot(steps, changed, missing))
+  assessment = assess_steps(steps, changed, missing)
   advise(assessment)
     .map(advice => match advice {
       :flag_edit(_, file) => "!{file}"

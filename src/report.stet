@@ -86,17 +86,17 @@ fn record_entry(step: Step) -> Text {
   if step.command?.folder is some(folder) and not folder.is_empty() { entry += cd_detail(folder) }
   entry += command_detail(step, :as_recorded)
   for pattern in step.patterns { entry += detail("match", pattern.text()) }
-  for input in step.inputs { entry += detail("in", fingerprinted(input)) }
+  for input in step.inputs { entry += detail("in", fingerprint_and_name(input)) }
   for setting in step.settings {
     wanted = if setting.has_changed() { " (should be {quoted(setting.wanted)})" } else { "" }
     entry += detail("set", assignment(setting.name, setting.used) + wanted)
   }
 
-  for output in step.outputs { entry += detail("out", fingerprinted(output)) }
+  for output in step.outputs { entry += detail("out", fingerprint_and_name(output)) }
   entry
 }
 
-fn fingerprinted(file: File) -> Text { "{file.fingerprint.first_bytes(12)}  {file.name}" }
+fn fingerprint_and_name(file: File) -> Text { "{file.fingerprint.first_bytes(12)}  {file.name}" }
 
 pub fn forgotten(step: Str) -> Text { line("Forgot {step}. Its files are still there.") }
 
@@ -221,10 +221,10 @@ fn cause_text(cause: Cause) -> Text {
   match cause {
     :own(change) => change_text(change)
     :doubt(input, chain) => {
-      var links: List<Text> = [change_text(chain.change), chain.first]
-      if chain.skipped > 0 { links.push("({chain.skipped} more)") }
-      links.extend(chain.latest)
-      "{links.join(" -> ")} -> {input} may change"
+      var parts: List<Text> = [change_text(chain.change), chain.first]
+      if chain.skipped > 0 { parts.push("({chain.skipped} more)") }
+      parts.extend(chain.latest)
+      "{parts.join(" -> ")} -> {input} may change"
     }
   }
 }

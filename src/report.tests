@@ -1,5 +1,5 @@
 import ./model/analyst { Event, Reads, Value, World }
-import ./samples { assess }
+import ./samples { assess_world }
 import ./model/skeptic { expect_true_causes }
 
 // model/histories.tests does this through the whole program, but can afford far fewer histories.
@@ -10,7 +10,7 @@ test "each listed step has a cause, and each cause and chain is true" (
   var world = World.new(reads)
   for event in events {
     _ = world.apply(event)
-    expect_true_causes(world, plan(assess(world), Ways {}))
+    expect_true_causes(world, plan(assess_world(world), Ways {}))
   }
 }
 

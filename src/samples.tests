@@ -3,7 +3,7 @@ import ./model/analyst { World, input_name, pattern_text }
 import ./assessment { Assessment }
 import ./patterns { Match, Pattern }
 import ./pipeline { Pipeline }
-import ./present { Links, Matches, Snapshot }
+import ./present { Links, Matches }
 import ./steps { File, Setting, Step }
 
 // Every file is recorded with the fingerprint "old".
@@ -13,8 +13,8 @@ pub fn step(name: Str, inputs: Str, outputs: Str) -> Step {
 
 fn files(names: Str) -> List<File> { names.words().map(name => File { name, fingerprint: "old" }) }
 
-// The files as the steps recorded them, but for those that have `changed` or are `missing`.
-pub fn snapshot(steps: [Step], changed: Str = "", missing: Str = "") -> Snapshot {
+// The files are as the steps recorded them, but for those that have `changed` or are `missing`.
+pub fn assess_steps(steps: [Step], changed: Str = "", missing: Str = "") -> Assessment {
   var now = Map<Text, Text>()
   for each in steps {
     for file in each.inputs + each.outputs { now[file.name] = file.fingerprint }
@@ -22,7 +22,7 @@ pub fn snapshot(steps: [Step], changed: Str = "", missing: Str = "") -> Snapshot
 
   for name in changed.words() { now[name] = "new" }
   for name in missing.words() { _ = now.swap_remove(name) }
-  now
+  Assessment.of(Pipeline.of(steps), now)
 }
 
 // raw -> clean -> (summary, notes) -> chart, where the last step also reads style.
@@ -35,7 +35,7 @@ pub fn analysis() -> List<Step> {
 }
 
 // What the program would find in the model's project. What a file holds serves as its fingerprint.
-pub fn assess(world: World) -> Assessment {
+pub fn assess_world(world: World) -> Assessment {
   steps = world.steps().map(number => {
     run = world.last_runs[number]
     held = run.files.map(value => "{value else -1}")

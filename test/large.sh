@@ -1,20 +1,12 @@
 #!/bin/sh
 # Runs each command on a chain of 20,000 steps, on 50,000 matches, and on a file of 1 GB.
 set -eu
+. "$(dirname "$0")/helpers.sh"
 
-# The records are written directly, last step first. Every file is empty.
+# The last step is recorded first.
 steps=20000
-empty=e3b0c44298fc1c149afbf4c8996fb92427ae41e4649b934ca495991b7852b855
 seq 0 "$steps" | sed 's/^/f/' | xargs touch
-awk -v steps="$steps" -v empty="$empty" '
-  function file(n) { return "[{\"name\":\"f" n "\",\"fingerprint\":\"" empty "\"}]" }
-  BEGIN {
-    print "{\"steps\":["
-    for (n = steps; n > 0; n--) {
-      print "{\"name\":\"s" n "\",\"inputs\":" file(n - 1) ",\"outputs\":" file(n) "}" (n > 1 ? "," : "")
-    }
-    print "]}"
-  }' > .stale.json
+for n in $(seq "$steps" -1 1); do echo "s$n f$n --in f$((n - 1))"; done | write_records
 
 "$PROGRAM" status --check > out
 echo changed > f0
