@@ -137,3 +137,48 @@ test "next leaves out a hand edit whose step it doesn't recommend" with scenario
       """
   })
 }
+
+test "a chain names up to six steps, and a longer one counts those that it skips" with scenarios {
+  in_project(() => {
+    for n in 0..=8 { write_file("f{n}", "x\n") }
+    for n in reverse 1..=8 { _ = stale("record s{n} --in f{n - 1} --out f{n}") }
+    for name in ["f0", "f8"] { remove_file(name) }
+    start = "f0 is missing, and no step makes it"
+    expect stale("plan") == """
+      8 steps to redo, of which 6 may turn out not to need it.
+
+      1. s1 (stale)
+         why   {start}
+         then  stale record s1
+
+      2. s2 (possibly stale)
+         why   {start} -> s1 -> f1 may change
+         then  stale record s2
+
+      3. s3 (possibly stale)
+         why   {start} -> s1 -> s2 -> f2 may change
+         then  stale record s3
+
+      4. s4 (possibly stale)
+         why   {start} -> s1 -> s2 -> s3 -> f3 may change
+         then  stale record s4
+
+      5. s5 (possibly stale)
+         why   {start} -> s1 -> s2 -> s3 -> s4 -> f4 may change
+         then  stale record s5
+
+      6. s6 (possibly stale)
+         why   {start} -> s1 -> s2 -> s3 -> s4 -> s5 -> f5 may change
+         then  stale record s6
+
+      7. s7 (possibly stale)
+         why   {start} -> s1 -> s2 -> s3 -> s4 -> s5 -> s6 -> f6 may change
+         then  stale record s7
+
+      8. s8 (stale)
+         why   {start} -> s1 -> (1 more) -> s3 -> s4 -> s5 -> s6 -> s7 -> f7 may change
+         why   f8 is missing
+         then  stale record s8
+      """
+  })
+}

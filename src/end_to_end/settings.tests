@@ -123,3 +123,57 @@ test "a command that's offered to be run has the values that its result is recor
     }
   })
 }
+
+test "a command is still to be adapted after its step's edit, pattern and maker have gone"
+    with scenarios {
+  in_project(() => {
+    for name in "raw.txt clean.txt notes/a.md chart.txt".words() { write_file(name, name) }
+    _ = stale("record clean -i raw.txt -o clean.txt -s year=2025")
+    lists = "-i clean.txt --match 'notes/*.md' -o chart.txt"
+    _ = stale("record chart {lists} -s year=2025 -c 'sh chart.sh 2025'")
+    write_file("chart.txt", "retouched\n")
+    expect stale("plan") == """
+      Nothing to redo.
+
+      !  chart.txt was edited by hand. Redo chart only if you want to discard the edit.
+      """
+
+    expect stale("set year=2026 --step chart") == "Set year=2026 for chart."
+    advice = "Copy it somewhere safe first: redoing chart will overwrite it."
+    expect stale("next") == """
+      !  chart.txt was edited by hand. {advice}
+
+      chart (stale)
+         why   year has changed from 2025 to 2026
+         adapt sh chart.sh 2025
+         then  stale record chart --setting year=2026
+      """
+
+    expect stale("record chart") == """
+      Recorded chart.
+        match  notes/*.md
+        in     clean.txt   identical
+        in     notes/a.md  identical
+        set    year=2025   should be 2026
+        out    chart.txt   changed
+      !  An output changed, but no input or setting did. Either this step has an
+         input that isn't listed, or a hand edit has just been recorded as its result.
+      """
+    expect stale("record chart --no-match --setting year=2026") == """
+      Recorded chart.
+        in   clean.txt   identical
+        in   notes/a.md  no longer listed
+        set  year=2026
+        out  chart.txt   identical
+      """
+
+    expect stale("forget clean") == "Forgot clean. Its files are still there."
+    for name in ["clean.txt", "notes/b.md"] { write_file(name, "new") }
+    expect stale("next") == """
+      chart (stale)
+         why   clean.txt has changed
+         adapt sh chart.sh 2025
+         then  stale record chart --setting year=2026
+      """
+  })
+}
