@@ -23,8 +23,8 @@
 
 ### Labels and the redo list
 - A hand edit alone doesn't put its step on the redo list, since redoing the step would only destroy
-  the edit. The file stays flagged, and steps that read the unedited version are stale. What was made
-  from the edited version is current, unless that file's step is on the redo list.
+  the edit. The file stays flagged, and steps that read the unedited version are stale. What was
+  made from the edited version is current, unless that file's step is on the redo list.
 - A missing source makes its readers stale. A missing output makes its readers possibly stale, if
   they read what its step last made, and leaves that step's other outputs as they were.
 - `next` flags no hand edit to another step's output, and none when there's nothing to redo.
@@ -35,7 +35,8 @@
 - A step needs at least one output. Folders can't be tracked, so list their files or give a pattern.
 - In a later record, `--in` and `--out` each replace their whole list, while `--setting` changes
   only the setting that it names. To drop a setting, forget the step and record it again.
-- A record warns if an output changed and no input or setting did, but it still takes the new result.
+- A record warns if an output changed and no input or setting did, but it still takes the new
+  result.
 - When a record drops an output, "Now stale" also names each step that read it, by any name, if it's
   now missing, no longer a file, or not what that step read. So the record has to read that file,
   and stops if it can't. A dropped output that no step read isn't opened.
@@ -61,7 +62,8 @@
   are distinct if they differ after that, from the project's top.
 - Each pattern that's typed needs a match, even if the step already had that pattern. A file that's
   also listed, or that another pattern matches too, will do.
-- A file that's both listed and matched counts as listed. It outlasts `--no-match`, and has to exist.
+- A file that's both listed and matched counts as listed. It outlasts `--no-match`, and has to
+  exist.
 - Matches follow the listed inputs, sorted by their paths' bytes, with each name once. New ones are
   causes in that order, after the inputs that differ, and each names the first pattern that fits.
 - A new match has the one cause, "is new", even if another step may remake it. That step still comes
@@ -69,18 +71,19 @@
 - While a match is another step's deleted output, the pattern's step can't be recorded, and is stale
   if it never read that file. A missing folder has no other matches.
 - `*.csv` doesn't match a file called `.csv`: a name that starts with a dot needs a part that does.
-- `record`, `status`, `plan`, `next` and `show` search for every step's patterns, since any match may
-  be a link to an output. So a folder that can't be searched stops even a command about other steps.
+- `record`, `status`, `plan`, `next` and `show` search for every step's patterns, since any match
+  may be a link to an output. So a folder that can't be searched stops even a command about other
+  steps.
 
 ### Symbolic links
 - Links in a recorded name are followed afresh by each command. But a link that comes before a `..`,
   or that led to the working folder, is followed once, and its target is what's recorded. A name
   whose links can't be followed, as in a loop, stops even a command about other steps, apart from
   `set` and `forget`.
-- A match has the name by which its pattern reached it, so a new link to a file that the step already
-  read is a new match. A pipe, a device, a loop of links or a broken link is no match, unless the
-  link leads to another step's deleted output. Every part but `**` enters a linked folder, and `**`
-  doesn't even to reach another step's output.
+- A match has the name by which its pattern reached it, so a new link to a file that the step
+  already read is a new match. A pipe, a device, a loop of links or a broken link is no match,
+  unless the link leads to another step's deleted output. Every part but `**` enters a linked
+  folder, and `**` doesn't even to reach another step's output.
 - If an output is a link, that link and any link to it are no matches for its step. The file that it
   leads to can be one, by its own name or by another link, unless that file is missing. When that
   file is the step's input or match, the refusal names both the link and the file.
@@ -99,3 +102,4 @@
 - A project inside another's folder is a separate project.
 - Folders that share .stale.json through a symbolic link take turns to change it. Each reads the
   recorded names from its own top. A hard link to .stale.json becomes a mere copy at the next save.
+- Records that belong to another user are refused, unless that's root or the working folder's owner.

@@ -1,14 +1,18 @@
 # stale
 
-`stale` remembers which inputs and settings produced each generated file, and then says what needs
-redoing, in what order and why. You run your scripts yourself, and it only keeps the records.
+`stale` is for anyone whose charts and tables come from scripts that are run by hand. It remembers
+which inputs and settings produced each generated file. Later it tells you what needs redoing, in
+what order and why. You still run your scripts yourself, and it only keeps the records.
 
-Build it with `stet build`, and copy `tmp/main` to a folder on your PATH, as `stale`.
+To install it, run `stet build`, and copy `tmp/main` to a folder on your PATH under the name
+`stale`.
 
 ## An example
 
-Record each step just after you run it. List a script among its step's inputs, so that a change to
-the script counts too.
+A *step* is one run of a script, which reads some files (its inputs) and writes others (its
+outputs). Start a project in an empty folder, and record each step just after you run it. The record
+keeps a *fingerprint* of each file's contents, so merely touching a file changes nothing. List a
+script among its step's inputs, so that a change to the script counts too.
 
 ```console
 $ stale init
@@ -74,7 +78,9 @@ $ stale plan
 Nothing to redo.
 ```
 
-A new setting makes its steps stale, and a hand edit is flagged before you'd overwrite it.
+A setting is out of date only when you ask for another value with `stale set`, which makes its steps
+stale. (If your settings live in a file, list that file as an input.) The plan also flags an output
+that you edited by hand, before you'd overwrite it.
 
 ```console
 $ echo plum >> top.txt
@@ -92,25 +98,32 @@ $ stale plan
 
 A recorded command may spell out a setting's old value, so while a new one is wanted, the plan says
 `adapt` in place of `run`. Add `--command` to the record once you've adapted it. If a record changes
-a value without that, `plan`, `next` and `show` go on saying `adapt`, and the `then` row gives all of
-the step's settings, until a record gives `--command`.
+a value without that, the command gets a lasting mark: `plan`, `next` and `show` say `adapt`, and
+the `then` row gives all of the step's settings, until a record gives `--command`.
 
-Each entry can be typed in the folder where you asked for it. If its command was recorded in another,
-the entry has a `cd` to go there, and ends with `cd -` to bring you back.
+Each entry can be typed in the folder where you asked for it. If its command was recorded in
+another, the entry has a `cd` to go there, and ends with `cd -` to bring you back.
 
 ## Patterns
 
 If a script reads whatever is in a folder, record the pattern itself, so that a new file is noticed.
-**Quote it,** or the shell will expand it first.
+**Quote it,** or the shell will expand it first. This example starts a project of its own.
 
 ```console
-$ stale record merge --in merge.py --match 'raw/*.csv' --out all.csv
+$ mkdir months && cd months
+$ stale init
+Started a project. Its records are kept in .stale.json.
+$ mkdir raw
+$ echo 'jan,31' > raw/jan.csv
+$ echo 'cat raw/*.csv > all.csv' > merge.sh
+$ sh merge.sh
+$ stale record merge --in merge.sh --match 'raw/*.csv' --out all.csv
 Recorded merge.
   match  raw/*.csv
-  in     merge.py
+  in     merge.sh
   in     raw/jan.csv
   out    all.csv
-$ cp ~/feb.csv raw/
+$ echo 'feb,28' > raw/feb.csv
 $ stale plan
 1 step to redo.
 
@@ -128,7 +141,6 @@ $ stale plan
 
 - Only files match, and links to files. The step's own outputs and .stale.json never do. No wildcard
   matches the leading dot of a name.
-- A record is refused if one of its outputs is a symbolic link to a file that its pattern matches.
 - A pattern is read from the working folder. It's refused if it has no wildcard, has `..` after one,
   or matches nothing when you type it.
 - A later record keeps the patterns and matches them afresh. `--match` can be repeated, and replaces
@@ -145,7 +157,7 @@ $ stale plan
 | `record STEP --in FILE... --out FILE...` | Records a step that you've just run. It also takes `--match PATTERN` and `--setting NAME=VALUE`, any number of times, `--no-match` and `--command TEXT`. What you leave out is as it was last time. |
 | `set NAME=VALUE... [--step STEP]` | Changes settings, for every step that has them or for one. |
 | `status [--check] [FILE...]` | Labels every output. With `--check`, it exits with 1 unless all are current. |
-| `plan [FILE...]` | Lists the steps to redo, in order, with their chains of causes. |
+| `plan [FILE...]` | Lists the steps that need redoing, or may, in order and with their chains of causes. This is the *redo list*. |
 | `next [FILE...]` | Prints just the plan's first step, and counts the rest. If that step would overwrite a hand edit, the plan's warning comes first. |
 | `show [FILE...]` | Prints the inputs and settings that produced each output. |
 | `forget STEP` | Drops a step's record, and leaves its files alone. |
@@ -166,132 +178,114 @@ is refused, unless it's the step's name. So **quote a command or a value of seve
 | possibly stale | Nothing that its step used is known to differ, but an earlier redo may change an input. |
 | current | None of those. |
 
-`record` takes your word that the step has just run, on the files as they are now. If you run a step
-and forget to record it, its new results look like hand edits.
+`record` takes your word that the step has just run, on the files as they are now. It doesn't ask
+before it takes an edited output, since it can't tell an edit from a new run. If you run a step and
+forget to record it, its new results look like hand edits.
+
+A record is refused if one of its files doesn't exist, or is .stale.json, by that name or through
+symbolic links. It's also refused if it would tangle the steps in one of these ways:
+
+- Two steps would make the same file.
+- A step would depend on itself, as it does if its script rewrites an input in place, or if there's
+  a loop through any step's pattern.
+- An output is a symbolic link to its step's input or match, or to another output.
+
+If a tangle arises later, as when you make such a link, `status`, `plan`, `next` and `show` stop
+until you undo it or mend the step's record.
 
 ## Limits
 
-- An unquoted command can't always be refused. It may itself go on with `-i` or `-o`, and nothing
-  can tell that from your own options, so `--command sort -o sorted.txt raw.txt` records both files
-  as outputs. If the step hasn't been named yet, the command's second word is taken for its name.
+**Recording**
+
+- An unquoted command can't always be refused, since its `-i` or `-o` looks like your own option. So
+  `--command sort -o sorted.txt raw.txt` records both files as outputs. If the step hasn't been
+  named yet, the command's second word is taken for its name.
 - Recording a step without running it takes its hand edits as results. There's no warning if an
   input or setting also changed, or was added or dropped.
-- An output that's a symbolic link stands for the file that it leads to, so its step is taken to make
-  that file.
-- A hard link to an output is a separate file, like a copy.
-- A file that can't be read stops the report, as does an output that has become a symbolic link to
-  its step's input or match, or to another output. So does a folder that any step's pattern has to
-  search, if it can't be read.
-- An entry can't bring you back if its command changes folder itself. Record such a command in
-  parentheses, as in `--command '(cd prep && make)'`. And the plan doesn't check that a command's
-  folder is still there, and still in the project.
-- While a command is to be adapted because a record changed a setting, older builds of `stale` refuse
-  the records.
-- A build of `stale` from before patterns ignores them, and drops them if it saves the records.
+- An output that a redo adds isn't tracked until you list it with `--out`.
+- Renaming an output makes the old file a *source*, which is a file that no step makes. What was
+  made from the old file can then become current.
+
+**Files, folders and links**
+
+- A copy of a project still watches the original's outside files, since their paths are absolute.
+- A linked folder that leads outside the project isn't in the project, so `stale` won't find your
+  records from there.
+- An output that's a symbolic link stands for the file that it leads to, so its step is taken to
+  make that file.
+- A hard link to an output is a separate file, so what's made from it can be current while the
+  output is stale.
+- A command stops if it can't read a file that it needs, or a folder that any step's pattern has to
+  search.
+
+**Patterns**
+
+- A link to standard output under a pattern stops a command whose output is piped.
+- A match that becomes a folder stops the report, until its step is recorded again.
+- Thousands of patterns in one large folder take seconds.
+
+**The plan's commands**
+
+- A command is printed as it was recorded, so an entry can't bring you back if its command changes
+  folder itself. Record such a command in parentheses, as in `--command '(cd prep && make)'`.
+- The plan doesn't check that a command's folder is still there, and still in the project.
+
+**Older builds**
+
+- This build reads the records of older ones. A build from before patterns refuses any steps that
+  this one has saved, even if none has a pattern. A later one from before the lasting `adapt` mark
+  refuses the records while any command has that mark, and marks none itself. Neither changes
+  records that it refuses.
 
 ## What's proved, and what's only tested
 
-### Proved
+### What's proved
 
-These hold for any records, any fingerprints and any matches that the search finds. A *new match* is
-a file that the search finds for a step's pattern, and that the step didn't read. A setting differs
-from the record only when `stale set` has asked for another value.
+The compiler proves these rules for any records, fingerprints and matches. Most of those about
+labels and the redo list are stated in src/promises.stet.
 
-A record's command line, once it's been split into options and bare words (src/arguments.stet):
-
-- The files that are taken as inputs are exactly the words between each `--in` and the next option,
-  in order. The same goes for outputs and `--out`.
-- Those lists are refused exactly when a bare word, other than the step's name, is in neither.
-
-The labels (src/promises.stet):
-
-- An output is current only if it, its step's inputs and its step's settings are all as recorded,
-  and none of those inputs is a stale or possibly stale output.
-- While a step has a new match, none of its outputs is current, and it's on the redo list.
-- If every file's fingerprint and every setting is as recorded, and no match is new, nothing is
-  stale or needs redoing.
-- An output is current again as soon as it and all that its step used are as recorded, any inputs
-  that other steps make are current, and its step has no new match. That's what clears doubts after
-  an identical result.
-- An output that wasn't edited by hand is stale exactly when a change is known: it's missing, its
-  step has a new match, or one of its step's settings or inputs differs from the record. A missing
-  input counts as a change, unless it's a deleted output whose step last made just what was read.
-- An output is possibly stale only if one of its inputs isn't current, and is made by a step on the
-  redo list.
-- If you name outputs to `status`, `plan` or `next`, it looks at their steps and at every step that
-  those depend on. Naming them changes no label, and doesn't change which of those steps need redoing.
-
-The redo list (src/promises.stet, src/pipeline.stet, src/plan.stet and src/causes.stet):
-
-- The step of each stale or possibly stale output is on the redo list. No step is on it twice, or
-  before a step that it depends on, whether for an input or for a new match.
-- Each output whose fingerprint differs from its record is labeled as edited by hand, and the redo
-  list flags it before its step.
-- Each listed step has a cause, and each change that's given is a real difference from the record.
-- A chain starts at a real change to its first step, and ends at the step that makes the input in
-  doubt. Each step on it, named or only counted, is on the redo list and reads an output of the one
-  before.
-- `next` picks the first step on the redo list, and none of that step's inputs is in doubt. It finds
-  every hand edit to that step's outputs.
-- `next` finds nothing to redo only if the list is empty, and then no output is stale or possibly
-  stale.
-
-The records (src/commands.stet, src/project.stet and src/main.stet):
-
-- `record` and `forget` don't lose, change or add the record of any step but the one that's named.
-- `set` changes nothing but wanted values: only in the chosen steps, and only to what was typed for
-  that setting.
-- A record without `--command` keeps the step's command and its folder. If it changes a setting's
-  recorded value, it marks the command as one to adapt, and it never removes that mark. That a marked
-  command is printed with `adapt`, and that nothing else marks one, is only tested.
-- None of the three succeeds without saving, and `status`, `plan`, `next` and `show` write to no file.
-- If `record` refuses a step, or stops at a file that it can't read, it hasn't begun to save.
-- The records that a command changes are loaded only after a lock has been taken.
-- Only the two functions that save the records write to the disk, apart from taking the lock. That
-  they write to .stale.json, and to none of your files, is only tested.
+- **You can trust "current".** An output is current only if it, its step's inputs and its step's
+  settings are all as recorded, its step has read every match, and none of those inputs is stale or
+  possibly stale.
+- **Nothing is stale without a reason.** An output is stale only if it's missing or a change to its
+  step is known, and possibly stale only if a step on the redo list makes one of its inputs. When
+  all is as recorded again, as after a redo with identical results, the doubts are cleared.
+- **The redo list is complete and in order.** The step of every stale or possibly stale output is on
+  it once, and never before a step that it depends on. Each has a cause, and every change that a
+  cause names is a real difference from the record.
+- **Hand edits are flagged first.** Every output whose contents differ from its record is labeled as
+  edited by hand, and is flagged before its step is recommended.
+- **`next` agrees with the list.** It picks the first step, and finds every hand edit to that step's
+  outputs. It finds nothing to redo only if the list is empty.
+- **Naming outputs changes no label.** It only leaves out steps that they don't depend on.
+- **Your other records are left alone.** `record` and `forget` change only the step that you name,
+  and `set` changes only wanted values. A refused record saves nothing, and `status`, `plan`, `next`
+  and `show` write to no file.
+- **No stray word becomes a file.** A word of a record is taken for a file only if nothing but other
+  files stands between it and its `--in` or `--out`.
 
 ### Where the proofs stop
 
 The proofs trust what they're handed: the split command line, the steps, the fingerprints, the
 matches and where links lead. So an output can be wrongly called current if the search misses a
-file, or if a record leaves one out.
+file, or if a record leaves one out. They end before anything is put into words or written to the
+disk, and they don't rule out a refusal or a crash in place of an answer. If a file with two names
+changes while a command runs, a cause may name the wrong kind of change.
 
-The proofs end before the labels, lists and causes are put into words, and before the records are
-written. They don't rule out a refusal or a crash in place of an answer. And if a file with two
-names changes while a command runs, a cause may name the wrong kind of change.
+### What's only tested
 
-### Only tested
+- Only tests check how `stale` finds its facts: loading every step, taking fingerprints, following
+  links, finding a pattern's matches and finding the step that makes a named output.
+- Only tests check the rest of the command line, that `record` and `set` store all that you gave
+  them, and that a sound record is accepted and an unsound one refused. Tangles are looked for on
+  every run of `record`, `status`, `plan`, `next` and `show`.
+- Only tests check the exit codes and what's printed. That includes "Now stale", the choice of `run`
+  or `adapt`, that the plan gives all of a step's causes, and that an entry works as it's printed.
+- Only tests check that your files are never changed, and that your records are never lost or half
+  written.
 
-- Taking fingerprints (so that a touch changes nothing), following links, and finding the step that
-  makes a named output.
-- Reading a pattern, and finding and sorting its matches, including deleted outputs and sources that
-  an output links to.
-- That every step in the records is handed on, unchanged, to be ordered and labeled.
-- That `record` puts the right files and values in its own step's record, and that `set` reaches
-  every step that it should.
-- That the plan gives all of a step's causes.
-- That `next` prints the same entry and causes as `plan` does for the same files, flags no other
-  outputs, and counts the remaining steps correctly.
-- That a sound record is accepted, and that an unsound one is refused, apart from the stray words
-  above.
-- That the records are loaded as they were saved, and are never lost or half written. That includes
-  taking the right lock, and holding it until the save.
-- The rest of reading the command line: splitting it, finding the step's name, patterns, settings and
-  command, and which word a refusal names.
-- The printed text and the exit codes, including the warning from `record`, and its "Now stale" and
-  "No change for".
-- That an entry works as it's printed: its `stale record`, and its `cd` there and back.
+The tests compare the commands with a separate model, on generated histories of four steps. They
+also run two commands at once, cut the power during saves, type plans into a shell and run this
+page's examples. The largest have 20,000 steps, 50,000 matches, 500 patterns and a file of 1 GB.
 
-The tests compare `record`, `status`, `plan` and `show` with a separate model on generated histories
-of four steps. In those the analyst edits and deletes files, changes settings, forgets steps, changes
-their lists of files and their patterns, adds matches, records old values, gives commands again,
-reads through a link, and names outputs. Each of those plans is also compared with what `next`
-prints. Other tests run two commands at once, cut the power during saves, and type plans into a
-shell. They run the built program on 20,000 steps, on 50,000 matches, on 500 `**` patterns over
-50,000 files, and on a file of 1 GB.
-
-### Checked at run time
-
-`record`, `status`, `plan`, `next` and `show` stop if two steps make one file, or if a step depends
-on itself. `record` also checks that its files exist, and that none of them is .stale.json, by that
-name or through symbolic links.
+To check it all, run `stet prove --thorough`, and then `stet test --thorough --scripts`.
