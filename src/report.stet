@@ -179,7 +179,7 @@ fn redo_entry(step: Step, verdict: Verdict, causes: [Cause], ways: Ways) -> Text
 }
 
 // Puts rows between a `cd` to their folder and one that comes back.
-fn in_folder(way: Way, rows: Str) -> Text {
+fn in_folder(way: Way, take rows: Text) -> Text {
   match way {
     :stay => rows
     :cd(path) => cd_detail(path) + rows + detail("cd", "-")
@@ -188,14 +188,17 @@ fn in_folder(way: Way, rows: Str) -> Text {
 
 // The rows that say what to run, and then what to record.
 fn instructions(step: Step) -> Text {
-  options = settings_to_give(step).map(setting => " {setting_option(setting)}")
-  command_detail(step, :to_redo)
-    + detail("then", "stale record {quoted(step.name)}{options.join("")}")
+  var record = "stale record {quoted(step.name)}"
+  for setting in step.settings {
+    if must_give(step, setting) { record += " {setting_option(setting)}" }
+  }
+
+  command_detail(step, :to_redo) + detail("then", record)
 }
 
-// The settings for which the step's command may not spell out the value that's wanted.
-fn settings_to_give(step: Step) -> List<Setting> {
-  step.settings.filter(setting => setting.has_changed() or step.has_old_command())
+// Whether a redo has to give this setting, since the step's command may spell out another value.
+fn must_give(step: Step, setting: Setting) -> Bool {
+  setting.has_changed() or step.has_old_command()
 }
 
 // `show` prints a command to say how the outputs were made, and a plan to have them made again.
@@ -207,7 +210,7 @@ type Purpose = as_recorded | to_redo
 fn needs_adapting(step: Step, purpose: Purpose) -> Bool {
   match purpose {
     :as_recorded => step.has_old_command()
-    :to_redo => not settings_to_give(step).is_empty()
+    :to_redo => step.settings.any(setting => must_give(step, setting))
   }
 }
 
